@@ -13,6 +13,8 @@ pub data Fixture { prop: Prop, shape: Shape, velocity: Vector = Vector {} }
 // How far a point is from a shape's surface, and which way leads away from it.
 pub data Gap { distance: F64, normal: Vector }
 
+pub fn Gap.reversed(self) -> Gap { Gap { ..self, normal: -@normal } }
+
 pub fn Shape.gap_to(self, point: Vector) -> Gap {
   (nearest, thickness) = match self {
     :block(low, high) => (Vector(point.x.clamp(low.x, high.x), point.y.clamp(low.y, high.y)), 0.0)

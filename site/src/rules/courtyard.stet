@@ -1,0 +1,23 @@
+// What stands where in a courtyard, as seen from the side.
+import ./fixture { Fixture }
+import ./vector { Vector }
+
+pub const width = 960.0
+pub const height = 540.0
+pub const ground = 480.0
+
+// `roll` is where the roll rests when each loop begins.
+pub data Courtyard { roll: Vector, pigeon_x: F64, furniture: List<Fixture> = [] }
+
+pub const balcony = Fixture { prop: :balcony, shape: :block(Vector(0, 322), Vector(80, 334)) }
+
+// The walls go up further than any ball can. The cobbles come last, so that they have the last word
+// on a ball that's being squeezed.
+const surroundings: List<Fixture> = [
+  balcony,
+  Fixture { prop: :house, shape: :block(Vector(-500, -100_000), Vector(16, height)) },
+  Fixture { prop: :far_wall, shape: :block(Vector(width - 16, -100_000), Vector(1500, height)) },
+  Fixture { prop: :cobbles, shape: :block(Vector(-500, ground), Vector(1500, 1000)) },
+]
+
+pub fn Courtyard.fixtures(self) -> List<Fixture> { @furniture + surroundings }

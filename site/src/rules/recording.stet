@@ -1,0 +1,34 @@
+// A whole loop, worked out ahead so that it can be played, scrubbed and compared.
+import ./contact { Contact }
+import ./courtyard { Courtyard }
+import ./tape { Tape, Throw, loop_ticks }
+import ./world { World }
+
+// `frames[tick]` is the courtyard as that tick begins.
+pub data Recording { frames: List<World>, contacts: List<Contact> }
+
+pub fn record(yard: Courtyard, tape: Tape) -> Recording {
+  claim result.frames.size == loop_ticks
+
+  var world = World(yard)
+  var frames = List<World>(), contacts = List<Contact>()
+  for _ in 0..loop_ticks {
+    frames.push(world)
+    contacts.append(world.advance(yard, tape))
+  }
+
+  Recording { frames, contacts }
+}
+
+// Removing the newest throw brings back the loop from before it, in every frame and every contact.
+pub proof fn removing_restores(yard: Courtyard, before: Tape, throw: Throw) {
+  claim before.is_full()
+    or identical(record(yard, added_then_removed(before, throw)), record(yard, before))
+}
+
+spec fn added_then_removed(before: Tape, throw: Throw) -> Tape {
+  var tape = before
+  _ = tape.add(throw)
+  _ = tape.remove_newest()
+  tape
+}

@@ -1,0 +1,83 @@
+import ./body { hand }
+import ./contact { Thing }
+import ./courtyard { ground, width }
+import ./fixture { Fixture }
+import ./timeline { first_departure }
+import ./vector { Vector }
+
+const plain_yard = Courtyard {
+  roll: Vector(500, 385),
+  pigeon_x: 850,
+  furniture: [Fixture { prop: :pillar, shape: :block(Vector(480, 400), Vector(520, ground)) }],
+}
+
+pub fn tape_of(throws: [Throw]) -> Tape {
+  var tape = Tape()
+  for throw in throws { _ = tape.add(throw) }
+  tape
+}
+
+test "nothing happens on a blank tape" {
+  recording = record(plain_yard, Tape())
+  expect recording.contacts.is_empty()
+  expect recording.frames[599].bodies[0].position.y.is_near(385.0, 0.01)
+}
+
+// The ball falls 202 units at 700 a second squared, which takes 0.76 s, or 45 ticks and a bit. At
+// 170 units a second it has gone 129 units by then, and it lands at about 532 a second.
+test "a level throw lands when and where a calculation by hand says" {
+  recording = record(plain_yard, tape_of([Throw { tick: 100, angle: 0, strength: 20 }]))
+  first = recording.contacts[0]
+  expect first.description() == "Ball 1 hits the cobbles"
+  expect (first.tick, first.x, first.speed) == (145, 221, 531)
+}
+
+test "a ball that has settled makes no more contacts" {
+  recording = record(plain_yard, tape_of([Throw { tick: 0, angle: -80, strength: 10 }]))
+  expect recording.contacts.size == 4 and recording.contacts[3].tick < 130
+}
+
+test "every ball leaves the hand at its own tick, angle and strength" (throws: List<Throw>) {
+  tape = tape_of(throws)
+  recording = record(plain_yard, tape)
+  for index, throw in tape.throws {
+    ball = Thing.ball(index + 1)
+    var world = copy recording.frames[throw.tick]
+    expect world.body(ball) is none
+
+    contacts = world.advance(plain_yard, tape)
+    launched = world.body(ball) else panic("the ball wasn't thrown")
+    if contacts.any(contact => contact.involves(ball)) { continue }
+
+    // This takes away one tick's worth of gravity.
+    velocity = launched.velocity - Vector(0, 700.0 / 60.0)
+    expect (launched.position - hand).length() < 15.0
+    expect (velocity.length() / 8.5).is_near(F64(throw.strength), 0.000001)
+    expect (-velocity.y).atan2(velocity.x).to_degrees().is_near(F64(throw.angle), 0.000001)
+  }
+}
+
+test "nothing moves differently until the marked contact, which is the newcomer's" (
+  throws: List<Throw>,
+) {
+  tape = tape_of(throws)
+  newcomer = Thing.ball(tape.throws.size)
+  (before, after) = (record(plain_yard, tape.previous()), record(plain_yard, tape))
+  departure = first_departure(before.contacts, after.contacts)
+  if departure is some(mark) {
+    expect mark.change == :added and mark.contact.mover == newcomer
+  }
+
+  for tick in 0..=(departure?.contact.tick else 599) {
+    expect after.frames[tick].bodies.filter(body => body.thing != newcomer)
+      == before.frames[tick].bodies
+  }
+}
+
+test "nothing gets through the walls or the cobbles" (throws: List<Throw>) {
+  for frame in record(plain_yard, tape_of(throws)).frames {
+    expect frame.bodies.all(
+      body => 16.0 < body.position.x < width - 16 and body.position.y < ground
+    )
+  }
+}

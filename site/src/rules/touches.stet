@@ -1,0 +1,50 @@
+// Tells a new contact from one that's still going on, such as a ball that's rolling on the cobbles.
+import ./body { Body }
+import ./contact { Contact, Thing }
+import ./fixture { Gap }
+
+// Two things have to part by this much before they can make contact again.
+const parting_gap = 1.0
+
+pub type Touches {
+  before: List<(Thing, Thing)> = [],
+  now: List<(Thing, Thing)> = [],
+  tick: Int = 0,
+  pub readonly contacts: List<Contact> = [],
+}
+
+// `resting` has the pairs that are touching from the start, which make no contact.
+pub fn Touches.new(take resting: List<(Thing, Thing)>) -> Touches { Touches { now: resting } }
+
+// Forgets the contacts of the tick before.
+pub fn Touches.begin_tick(edit self, tick: Int) {
+  @tick = tick
+  @contacts.clear()
+}
+
+// A pair that isn't noted during a step has parted.
+pub fn Touches.begin_step(edit self) { @before = replace(edit @now, []) }
+
+// Returns true if this is the start of a contact.
+pub fn Touches.note(edit self, body: Body, other: Thing, gap: Gap) -> Bool {
+  if gap.distance > parting_gap { return false }
+
+  pair = (body.thing, other)
+  was_touching = @before.has(pair) or @now.has(pair)
+  is_new = gap.distance < 0.0 and not was_touching
+  if is_new or was_touching { @now.push(pair) }
+  if is_new { @contacts.push(contact_of(@tick, body, other, gap)) }
+  is_new
+}
+
+fn contact_of(tick: Int, body: Body, other: Thing, gap: Gap) -> Contact {
+  spot = body.position - gap.normal * body.radius()
+  Contact {
+    tick,
+    mover: body.thing,
+    other,
+    x: spot.x.round().to_int_clamped(),
+    y: spot.y.round().to_int_clamped(),
+    speed: body.velocity.dot(gap.normal).abs().round().to_int_clamped(),
+  }
+}

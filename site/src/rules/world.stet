@@ -1,0 +1,78 @@
+// The courtyard at one tick, and how it gets to the next. Nothing here reads a clock or draws a
+// random number, so the same throws always make the same ten seconds.
+import ./body { Body }
+import ./contact { Contact, Thing }
+import ./courtyard { Courtyard }
+import ./fixture { Fixture }
+import ./tape { Tape, ticks_per_second }
+import ./touches { Touches }
+
+// With steps this short, even the fastest ball can't skip through anything.
+const steps_per_tick = 4
+const step_seconds = 1.0 / F64(ticks_per_second * steps_per_tick)
+
+// The roll is the first of the bodies, and the balls follow in the order that they were launched.
+pub type World { pub readonly tick: Int = 0, pub readonly bodies: List<Body>, touches: Touches }
+
+pub fn World.new(yard: Courtyard) -> World {
+  roll = Body { thing: :roll, position: yard.roll }
+  perches = yard.fixtures().filter(fixture => roll.gap_from(fixture.shape).distance < 1.0)
+  World {
+    bodies: [roll],
+    touches: Touches(perches.map(perch => (Thing.roll, Thing.prop(perch.prop)))),
+  }
+}
+
+pub fn World.body(self, thing: Thing) -> Body? { @bodies.first_where(body => body.thing == thing) }
+
+// Plays one tick, and returns the contacts that began in it.
+pub fn World.advance(edit self, yard: Courtyard, tape: Tape) -> List<Contact> {
+  for index, throw in tape.throws {
+    if throw.tick == @tick { @bodies.push(Body.thrown(index + 1, throw)) }
+  }
+
+  fixtures = yard.fixtures()
+  @touches.begin_tick(@tick)
+  for _ in 0..steps_per_tick {
+    @touches.begin_step()
+    for edit body in @bodies { body.fly(step_seconds) }
+    @knock_bodies_together()
+    @bounce_off(fixtures)
+  }
+
+  @tick += 1
+  @touches.contacts
+}
+
+fn World.knock_bodies_together(edit self) {
+  for i in 0..@bodies.size {
+    for j in 0..@bodies.size {
+      if newness(@bodies[i].thing) > newness(@bodies[j].thing) { @knock(i, j) }
+    }
+  }
+}
+
+// This decides which of two bodies is said to hit the other: the newer one.
+fn newness(thing: Thing) -> Int {
+  if thing is :ball(number) { number } else { 0 }
+}
+
+fn World.knock(edit self, newer: Int, older: Int) {
+  (first, second) = (@bodies[newer], @bodies[older])
+  gap = first.gap_from(second.outline())
+  _ = @touches.note(Body { ..first, velocity: first.velocity - second.velocity }, second.thing, gap)
+  if gap.distance >= 0.0 { return }
+
+  @bodies[newer] = first.knocked_by(second, gap)
+  @bodies[older] = second.knocked_by(first, gap.reversed())
+}
+
+fn World.bounce_off(edit self, fixtures: [Fixture]) {
+  for edit body in @bodies {
+    for fixture in fixtures {
+      gap = body.gap_from(fixture.shape)
+      _ = @touches.note(body, :prop(fixture.prop), gap)
+      if gap.distance < 0.0 { body.bounce_off(fixture, gap, step_seconds) }
+    }
+  }
+}
