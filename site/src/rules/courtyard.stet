@@ -1,5 +1,5 @@
 // What stands where in a courtyard, as seen from the side.
-import ./fixture { Fixture }
+import ./fixture { Fixture, Shape }
 import ./vector { Vector }
 
 pub const width = 960.0
@@ -21,3 +21,5 @@ const surroundings: List<Fixture> = [
 ]
 
 pub fn Courtyard.fixtures(self) -> List<Fixture> { @furniture + surroundings }
+
+pub fn Courtyard.pigeon_outline(self) -> Shape { :disc(Vector(@pigeon_x, ground - 22), 24.0) }

@@ -20,6 +20,11 @@ pub fn record(yard: Courtyard, tape: Tape) -> Recording {
   Recording { frames, contacts }
 }
 
+// The tick at which the pigeon gets the roll, if it does.
+pub fn Recording.fed_at(self) -> Int? {
+  @contacts.first_where(contact => contact.mover == :roll and contact.other == :prop(:pigeon))?.tick
+}
+
 // Removing the newest throw brings back the loop from before it, in every frame and every contact.
 pub proof fn removing_restores(yard: Courtyard, before: Tape, throw: Throw) {
   claim before.is_full()

@@ -81,3 +81,31 @@ test "nothing gets through the walls or the cobbles" (throws: List<Throw>) {
     )
   }
 }
+
+const short_toss = Throw { tick: 0, angle: 0, strength: 20 }
+
+fn story(recording: Recording, thing: Thing) -> List<Text> {
+  recording.contacts
+    .filter(contact => contact.involves(thing))
+    .map(contact => contact.description())
+}
+
+test "the pigeon eats a roll that's knocked its way" {
+  yard = Courtyard { roll: Vector(500, ground - 15), pigeon_x: 600 }
+  expect record(yard, Tape()).fed_at() is none
+
+  recording = record(yard, tape_of([short_toss]))
+  expect story(recording, :roll) == ["Ball 1 hits the roll", "The roll reaches the pigeon"]
+  expect recording.fed_at()
+    == recording.contacts.last_where(contact => contact.involves(:roll))?.tick
+  expect recording.frames[599].pigeon == :fed(recording.fed_at() else -1)
+  expect recording.frames[599].body(:roll) is none
+}
+
+test "a ball that stops at the pigeon's feet startles it once, and doesn't feed it" {
+  yard = Courtyard { ..plain_yard, pigeon_x: 120 }
+  recording = record(yard, tape_of([Throw { tick: 0, angle: -85, strength: 10 }]))
+  expect story(recording, :prop(:pigeon)) == ["Ball 1 startles the pigeon"]
+  expect recording.frames.count(frame => frame.pigeon is :startled(_)) == 50
+  expect recording.fed_at() is none
+}

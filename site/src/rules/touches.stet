@@ -37,6 +37,11 @@ pub fn Touches.note(edit self, body: Body, other: Thing, gap: Gap) -> Bool {
   is_new
 }
 
+// If they're touching, this takes it as old news, so that it won't become a contact.
+pub fn Touches.overlook(edit self, body: Body, other: Thing, gap: Gap) {
+  if gap.distance <= parting_gap { @now.push((body.thing, other)) }
+}
+
 fn contact_of(tick: Int, body: Body, other: Thing, gap: Gap) -> Contact {
   spot = body.position - gap.normal * body.radius()
   Contact {

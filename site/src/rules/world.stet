@@ -3,7 +3,8 @@
 import ./body { Body }
 import ./contact { Contact, Thing }
 import ./courtyard { Courtyard }
-import ./fixture { Fixture }
+import ./fixture { Fixture, Shape }
+import ./pigeon { Pigeon }
 import ./tape { Tape, ticks_per_second }
 import ./touches { Touches }
 
@@ -11,8 +12,14 @@ import ./touches { Touches }
 const steps_per_tick = 4
 const step_seconds = 1.0 / F64(ticks_per_second * steps_per_tick)
 
-// The roll is the first of the bodies, and the balls follow in the order that they were launched.
-pub type World { pub readonly tick: Int = 0, pub readonly bodies: List<Body>, touches: Touches }
+// The roll is the first of the bodies until it's eaten, and the balls follow in the order that they
+// were launched.
+pub type World {
+  pub readonly tick: Int = 0,
+  pub readonly bodies: List<Body>,
+  pub readonly pigeon: Pigeon = :hungry,
+  touches: Touches,
+}
 
 pub fn World.new(yard: Courtyard) -> World {
   roll = Body { thing: :roll, position: yard.roll }
@@ -31,6 +38,7 @@ pub fn World.advance(edit self, yard: Courtyard, tape: Tape) -> List<Contact> {
     if throw.tick == @tick { @bodies.push(Body.thrown(index + 1, throw)) }
   }
 
+  @pigeon = @pigeon.at(@tick)
   fixtures = yard.fixtures()
   @touches.begin_tick(@tick)
   for _ in 0..steps_per_tick {
@@ -38,6 +46,7 @@ pub fn World.advance(edit self, yard: Courtyard, tape: Tape) -> List<Contact> {
     for edit body in @bodies { body.fly(step_seconds) }
     @knock_bodies_together()
     @bounce_off(fixtures)
+    @meet_pigeon(yard.pigeon_outline())
   }
 
   @tick += 1
@@ -75,4 +84,20 @@ fn World.bounce_off(edit self, fixtures: [Fixture]) {
       if gap.distance < 0.0 { body.bounce_off(fixture, gap, step_seconds) }
     }
   }
+}
+
+fn World.meet_pigeon(edit self, outline: Shape) {
+  for body in @bodies {
+    gap = body.gap_from(outline)
+    if @pigeon == :hungry {
+      if @touches.note(body, :prop(:pigeon), gap) {
+        @pigeon = @pigeon.touched_by(body.thing, @tick)
+      }
+    } else if body.thing != :roll {
+      // The pigeon isn't startled by a ball that's already there when it lands.
+      @touches.overlook(body, :prop(:pigeon), gap)
+    }
+  }
+
+  if @pigeon is :fed(_) { @bodies.retain(body => body.thing != :roll) }
 }
