@@ -14,6 +14,7 @@ pub const hand = Vector(92, 268)
 const gravity = 700.0
 const speed_per_strength = 8.5
 const rolling_drag = 0.35
+const water_drag = 9.0
 const knock_springiness = 0.8
 
 // A slower landing doesn't bounce, so that a ball settles instead of rattling for ever.
@@ -47,6 +48,10 @@ pub fn Body.fly(edit self, seconds: F64) {
   @velocity.y += gravity * seconds
   @position += @velocity * seconds
   @turn += @velocity.x * seconds / @radius()
+}
+
+pub fn Body.drift_with(edit self, current: Vector, seconds: F64) {
+  @velocity += (current - @velocity) * (water_drag * seconds)
 }
 
 // Moves the body out of a fixture that it has overlapped for `seconds`, and bounces it.

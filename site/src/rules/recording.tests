@@ -2,6 +2,7 @@ import ./body { hand }
 import ./contact { Thing }
 import ./courtyard { ground, width }
 import ./fixture { Fixture }
+import ./helpers { story, tape_of }
 import ./timeline { first_departure }
 import ./vector { Vector }
 
@@ -9,12 +10,6 @@ const plain_yard = Courtyard {
   roll: Vector(500, 385),
   pigeon_x: 850,
   furniture: [Fixture { prop: :pillar, shape: :block(Vector(480, 400), Vector(520, ground)) }],
-}
-
-pub fn tape_of(throws: [Throw]) -> Tape {
-  var tape = Tape()
-  for throw in throws { _ = tape.add(throw) }
-  tape
 }
 
 test "nothing happens on a blank tape" {
@@ -83,12 +78,6 @@ test "nothing gets through the walls or the cobbles" (throws: List<Throw>) {
 }
 
 const short_toss = Throw { tick: 0, angle: 0, strength: 20 }
-
-fn story(recording: Recording, thing: Thing) -> List<Text> {
-  recording.contacts
-    .filter(contact => contact.involves(thing))
-    .map(contact => contact.description())
-}
 
 test "the pigeon eats a roll that's knocked its way" {
   yard = Courtyard { roll: Vector(500, ground - 15), pigeon_x: 600 }

@@ -25,6 +25,8 @@ pub fn Touches.begin_tick(edit self, tick: Int) {
 // A pair that isn't noted during a step has parted.
 pub fn Touches.begin_step(edit self) { @before = replace(edit @now, []) }
 
+pub fn Touches.is_touched(self, thing: Thing) -> Bool { @now.any(pair => pair.1 == thing) }
+
 // Returns true if this is the start of a contact.
 pub fn Touches.note(edit self, body: Body, other: Thing, gap: Gap) -> Bool {
   if gap.distance > parting_gap { return false }

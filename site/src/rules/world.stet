@@ -4,6 +4,7 @@ import ./body { Body }
 import ./contact { Contact, Thing }
 import ./courtyard { Courtyard }
 import ./fixture { Fixture, Shape }
+import ./machines { Trigger, bell_ticks, gate_ticks, jet_velocity }
 import ./pigeon { Pigeon }
 import ./tape { Tape, ticks_per_second }
 import ./touches { Touches }
@@ -18,12 +19,14 @@ pub type World {
   pub readonly tick: Int = 0,
   pub readonly bodies: List<Body>,
   pub readonly pigeon: Pigeon = :hungry,
+  pub readonly gate_lift: Int = 0,
+  pub readonly bell_ticks_left: Int = 0,
   touches: Touches,
 }
 
 pub fn World.new(yard: Courtyard) -> World {
   roll = Body { thing: :roll, position: yard.roll }
-  perches = yard.fixtures().filter(fixture => roll.gap_from(fixture.shape).distance < 1.0)
+  perches = yard.fixtures(0, 0).filter(fixture => roll.gap_from(fixture.shape).distance < 1.0)
   World {
     bodies: [roll],
     touches: Touches(perches.map(perch => (Thing.roll, Thing.prop(perch.prop)))),
@@ -32,6 +35,13 @@ pub fn World.new(yard: Courtyard) -> World {
 
 pub fn World.body(self, thing: Thing) -> Body? { @bodies.first_where(body => body.thing == thing) }
 
+pub fn World.is_on(self, trigger: Trigger) -> Bool {
+  match trigger {
+    :basket => @touches.is_touched(:prop(:basket))
+    :bell => @bell_ticks_left > 0
+  }
+}
+
 // Plays one tick, and returns the contacts that began in it.
 pub fn World.advance(edit self, yard: Courtyard, tape: Tape) -> List<Contact> {
   for index, throw in tape.throws {
@@ -39,18 +49,44 @@ pub fn World.advance(edit self, yard: Courtyard, tape: Tape) -> List<Contact> {
   }
 
   @pigeon = @pigeon.at(@tick)
-  fixtures = yard.fixtures()
+  @work_gate(yard)
+  jet = @jet(yard)
   @touches.begin_tick(@tick)
-  for _ in 0..steps_per_tick {
+  for step in 1..=steps_per_tick {
     @touches.begin_step()
     for edit body in @bodies { body.fly(step_seconds) }
+    if jet is some(water) { @ride(water) }
     @knock_bodies_together()
-    @bounce_off(fixtures)
+    @bounce_off(yard.fixtures(F64(@tick) + F64(step) / F64(steps_per_tick), @gate_lift))
     @meet_pigeon(yard.pigeon_outline())
   }
 
+  @listen_for_bell()
   @tick += 1
   @touches.contacts
+}
+
+fn World.work_gate(edit self, yard: Courtyard) {
+  gate = yard.gate else return
+  @gate_lift = (@gate_lift + (if @is_on(gate.trigger) { 1 } else { -1 })).clamp(0, gate_ticks)
+}
+
+fn World.listen_for_bell(edit self) {
+  is_rung = @touches.contacts.any(contact => contact.other == :prop(:bell))
+  @bell_ticks_left = if is_rung { bell_ticks } else { max(@bell_ticks_left - 1, 0) }
+}
+
+fn World.jet(self, yard: Courtyard) -> Shape? {
+  fountain = try yard.fountain
+  if @is_on(fountain.trigger) { fountain.jet() } else { none }
+}
+
+fn World.ride(edit self, jet: Shape) {
+  for edit body in @bodies {
+    gap = body.gap_from(jet)
+    _ = @touches.note(body, :prop(:fountain), gap)
+    if gap.distance < 0.0 { body.drift_with(jet_velocity, step_seconds) }
+  }
 }
 
 fn World.knock_bodies_together(edit self) {
