@@ -14,7 +14,6 @@ pub table Prop | label: Str {
   basket_side  | "the basket's side"
   bell         | "the bell"
   awning       | "the awning"
-  roof         | "the roof"
   hoist        | "the hoist"
   fountain     | "the fountain"
   pigeon       | "the pigeon"

@@ -3,6 +3,7 @@ import ./contact { Thing }
 import ./courtyard { ground, width }
 import ./fixture { Fixture }
 import ./helpers { story, tape_of }
+import ./puzzles { Puzzle }
 import ./timeline { first_departure }
 import ./vector { Vector }
 
@@ -32,15 +33,18 @@ test "a ball that has settled makes no more contacts" {
   expect recording.contacts.size == 4 and recording.contacts[3].tick < 130
 }
 
-test "every ball leaves the hand at its own tick, angle and strength" (throws: List<Throw>) {
+test "every ball leaves the hand at its own tick, angle and strength" (
+  puzzle: Puzzle,
+  throws: List<Throw>,
+) {
   tape = tape_of(throws)
-  recording = record(plain_yard, tape)
+  recording = record(puzzle.courtyard(), tape)
   for index, throw in tape.throws {
     ball = Thing.ball(index + 1)
     var world = copy recording.frames[throw.tick]
     expect world.body(ball) is none
 
-    contacts = world.advance(plain_yard, tape)
+    contacts = world.advance(puzzle.courtyard(), tape)
     launched = world.body(ball) else panic("the ball wasn't thrown")
     if contacts.any(contact => contact.involves(ball)) { continue }
 
@@ -53,11 +57,12 @@ test "every ball leaves the hand at its own tick, angle and strength" (throws: L
 }
 
 test "nothing moves differently until the marked contact, which is the newcomer's" (
+  puzzle: Puzzle,
   throws: List<Throw>,
 ) {
   tape = tape_of(throws)
   newcomer = Thing.ball(tape.throws.size)
-  (before, after) = (record(plain_yard, tape.previous()), record(plain_yard, tape))
+  (before, after) = (record(puzzle.courtyard(), tape.previous()), record(puzzle.courtyard(), tape))
   departure = first_departure(before.contacts, after.contacts)
   if departure is some(mark) {
     expect mark.change == :added and mark.contact.mover == newcomer
@@ -69,8 +74,8 @@ test "nothing moves differently until the marked contact, which is the newcomer'
   }
 }
 
-test "nothing gets through the walls or the cobbles" (throws: List<Throw>) {
-  for frame in record(plain_yard, tape_of(throws)).frames {
+test "nothing gets through the walls or the cobbles" (puzzle: Puzzle, throws: List<Throw>) {
+  for frame in record(puzzle.courtyard(), tape_of(throws)).frames {
     expect frame.bodies.all(
       body => 16.0 < body.position.x < width - 16 and body.position.y < ground
     )

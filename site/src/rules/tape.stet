@@ -19,6 +19,10 @@ pub type Strength = Int where least_strength <= it <= full_strength
 
 pub data Throw { tick: Tick, angle: Angle, strength: Strength }
 
+pub fn Throw.new(tick: Tick, angle: Angle, strength: Strength) -> Throw {
+  Throw { tick, angle, strength }
+}
+
 // The throws are in the order that they were added, which needn't be the order that they happen in.
 // Other files can't write them, so a throw can only change by being the newest and being removed.
 pub type Tape { pub readonly throws: List<Throw> }

@@ -1,0 +1,41 @@
+import ./helpers { story, tape_of }
+import ./recording { record }
+import ./timeline { first_departure }
+
+test "each solution feeds the pigeon, and needs all of its throws" {
+  puzzle = each(Puzzle.all)
+  expect record(puzzle.courtyard(), tape_of(puzzle.solution())).fed_at() is not none
+  for left_out in 0..puzzle.par() {
+    var throws = puzzle.solution()
+    _ = throws.remove(left_out)
+    expect record(puzzle.courtyard(), tape_of(throws)).fed_at() is none
+  }
+}
+
+test "nothing touches anything until a ball is thrown" {
+  expect record(each(Puzzle.all).courtyard(), tape_of([])).contacts == []
+}
+
+test "one ball holds the gate open while another knocks the roll over the wall" {
+  recording = record(Puzzle.wall.courtyard(), tape_of(Puzzle.wall.solution()))
+  expect story(recording, :ball(1)).has("Ball 1 lands in the basket")
+  expect story(recording, :roll).first() == "Ball 2 hits the roll"
+  expect story(recording, :roll).last() == "The roll reaches the pigeon"
+}
+
+test "a newcomer can spoil a throw that worked" {
+  yard = Puzzle.pillar.courtyard()
+  before = record(yard, tape_of([Throw(30, 12, 65)]))
+  after = record(yard, tape_of([Throw(30, 12, 65), Throw(0, 55, 35)]))
+  expect before.fed_at() is not none and after.fed_at() is none
+  expect first_departure(before.contacts, after.contacts)?.contact.description()
+    == "Ball 2 hits ball 1"
+}
+
+test "nothing gets past a gate that has never opened" (puzzle: Puzzle, throws: List<Throw>) {
+  gate = puzzle.courtyard().gate else return
+  for frame in record(puzzle.courtyard(), tape_of(throws)).frames {
+    if frame.gate_lift > 0 { break }
+    expect frame.bodies.all(body => body.position.x < gate.x)
+  }
+}
