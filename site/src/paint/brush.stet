@@ -1,0 +1,86 @@
+// Short ways to put simple shapes on a canvas, in the courtyard's own units.
+import browser
+import math { tau }
+import ../rules/courtyard { height, width }
+import ../rules/vector { Vector }
+
+// Everything that a ball can hit is outlined in this, and nothing in the backdrop is.
+pub const ink = "#3b2a2c"
+
+pub type Brush { pub pen: CanvasRenderingContext2D }
+
+pub fn Brush.for_canvas(canvas: HTMLCanvasElement) -> Brush? {
+  pen = try canvas.get_context("2d")
+  scale = F64(canvas.width) / width
+  pen.set_transform(scale, 0, 0, scale, 0, 0)
+  pen.line_cap = :round
+  pen.line_join = :round
+  Brush { pen }
+}
+
+pub fn Brush.clear(self) { @pen.clear_rect(0, 0, width, height) }
+
+// Each of these starts a shape, for `fill`, `stroke` or `solid` to paint.
+pub fn Brush.box(self, x: F64, y: F64, across: F64, down: F64, corner: F64 = 0.0) -> Brush {
+  @pen.begin_path()
+  @pen.round_rect(x, y, across, down, corner)
+  self
+}
+
+pub fn Brush.oval(self, x: F64, y: F64, across: F64, down: F64, tilt: F64 = 0.0) -> Brush {
+  @pen.begin_path()
+  @pen.ellipse(x, y, across, down, tilt, 0, tau)
+  self
+}
+
+pub fn Brush.circle(self, center: Vector, radius: F64) -> Brush {
+  @oval(center.x, center.y, radius, radius)
+}
+
+// A box with a half circle for its top.
+pub fn Brush.archway(self, middle: F64, top: F64, bottom: F64, radius: F64) -> Brush {
+  @pen.begin_path()
+  @pen.round_rect(middle - radius, top, radius * 2, bottom - top, [radius, radius, 0.0, 0.0])
+  self
+}
+
+pub fn Brush.line(self, from: Vector, to: Vector) -> Brush { @path([from, to]) }
+
+pub fn Brush.path(self, points: [Vector]) -> Brush {
+  @pen.begin_path()
+  for point in points { @pen.line_to(point.x, point.y) }
+  self
+}
+
+pub fn Brush.polygon(self, corners: [(F64, F64)]) -> Brush {
+  _ = @path(corners.map(((x, y)) => Vector(x, y)))
+  @pen.close_path()
+  self
+}
+
+pub fn Brush.fill(self, color: Str) {
+  @pen.fill_style = color
+  @pen.fill()
+}
+
+pub fn Brush.fill_fading(self, top: F64, top_color: Str, bottom: F64, bottom_color: Str) {
+  gradient = @pen.create_linear_gradient(0, top, 0, bottom)
+  gradient.add_color_stop(0, top_color)
+  gradient.add_color_stop(1, bottom_color)
+  @pen.fill_style = gradient
+  @pen.fill()
+}
+
+pub fn Brush.stroke(self, color: Str, thickness: F64) {
+  @pen.stroke_style = color
+  @pen.line_width = thickness
+  @pen.stroke()
+}
+
+pub fn Brush.solid(self, color: Str) {
+  @fill(color)
+  @stroke(ink, 1.8)
+}
+
+// A number from 0 to 1 that looks random, but is always the same for one seed.
+pub fn scatter(seed: Int) -> F64 { ((F64(seed) * 12.9898).sin() * 43758.5453).floor_mod(1.0) }
