@@ -4,12 +4,9 @@
 
 :root {
   --font-heading: "Iowan Old Style", "Palatino Linotype", Georgia, serif;
-  --deck: #1d1719;
-  --panel: #2a2224;
+  --panel: #25211f;
   --amber: #ffc65c;
 }
-
-body { background: var(--deck) }
 
 .game {
   display: grid;
@@ -20,3 +17,31 @@ body { background: var(--deck) }
 }
 
 h1 { font-size: 1.5rem }
+
+.game > header {
+  display: flex;
+  flex-wrap: wrap;
+  align-items: center;
+  gap: 4px 20px;
+  min-width: 0;
+}
+
+.game > header [role="tablist"] { margin-inline-end: auto; border: 0 }
+
+.deck {
+  display: grid;
+  grid-template-columns: minmax(0, 1fr) 360px;
+  gap: 12px;
+  margin: 0;
+  padding: 0;
+}
+
+.deck > section { min-width: 0; border-radius: 12px; background: var(--panel) }
+
+.screen { overflow: hidden }
+.goal { margin: 0; padding: 8px 14px }
+
+@media (width < 980px) {
+  .game { padding-inline: 8px }
+  .deck { grid-template-columns: minmax(0, 1fr) }
+}

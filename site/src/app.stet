@@ -1,9 +1,28 @@
 // A game in which each replay of the same ten seconds gains one throw, until a pigeon gets fed.
+import widgets/tabs
+import ./game
+import ./rules/puzzles { Puzzle, goal }
 import ./stage { Stage }
 
 view Page() {
   <main class="game dark">
-    <header><h1>"The Looping Courtyard Tape"</h1></header>
-    <Stage/>
+    <header>
+      <h1>"The Looping Courtyard Tape"</h1>
+      <tabs.Tabs
+        id="courtyards"
+        aria-label="Courtyards"
+        items={Puzzle.all}
+        selected={game.puzzle}
+        on.select={game.visit(value)}
+      >
+        view label(puzzle) { {puzzle.title} }
+      </tabs.Tabs>
+    </header>
+    <tabs.Panel id="courtyards" class="deck">
+      <section class="screen">
+        <p class="goal">{goal(game.puzzle)}</p>
+        <Stage/>
+      </section>
+    </tabs.Panel>
   </main>
 }

@@ -1,9 +1,18 @@
-import test_tabs { css, open_tab }
+import test_tabs { css }
+import ./helpers { color_at, open_game }
 
 with test_tabs
 
 test "the page fits a phone" {
-  tab = open_tab("/")
+  tab = open_game()
   tab.resize(360, 740)
   expect not tab.overflows_horizontally(css("html"))
+}
+
+test "choosing a courtyard shows its goal and its picture" {
+  tab = open_game()
+  expect color_at(tab, 690, 440) == "clear"
+  tab.click("Gate")
+  expect tab.has_text(css(".goal"), "A ball in the basket holds the gate open.")
+  expect color_at(tab, 690, 440) == "#3f7480"
 }

@@ -1,8 +1,6 @@
 .stage {
   position: relative;
   aspect-ratio: 16 / 9;
-  overflow: hidden;
-  border-radius: 12px;
 }
 
 canvas {

@@ -7,7 +7,7 @@ import ../rules/vector { Vector }
 // Everything that a ball can hit is outlined in this, and nothing in the backdrop is.
 pub const ink = "#3b2a2c"
 
-pub type Brush { pub pen: CanvasRenderingContext2D }
+pub type Brush { pen: CanvasRenderingContext2D }
 
 pub fn Brush.for_canvas(canvas: HTMLCanvasElement) -> Brush? {
   pen = try canvas.get_context("2d")
@@ -35,6 +35,12 @@ pub fn Brush.oval(self, x: F64, y: F64, across: F64, down: F64, tilt: F64 = 0.0)
 
 pub fn Brush.circle(self, center: Vector, radius: F64) -> Brush {
   @oval(center.x, center.y, radius, radius)
+}
+
+pub fn Brush.arc(self, center: Vector, radius: F64, start: F64, sweep: F64) -> Brush {
+  @pen.begin_path()
+  @pen.arc(center.x, center.y, radius, start, start + sweep)
+  self
 }
 
 // A box with a half circle for its top.
@@ -77,9 +83,25 @@ pub fn Brush.stroke(self, color: Str, thickness: F64) {
   @pen.stroke()
 }
 
+pub fn Brush.stroke_dashed(self, color: Str, thickness: F64, dash: F64 = 4.0, space: F64 = 4.0) {
+  @pen.set_line_dash([dash, space])
+  @stroke(color, thickness)
+  @pen.set_line_dash(List<F64>())
+}
+
 pub fn Brush.solid(self, color: Str) {
   @fill(color)
   @stroke(ink, 1.8)
+}
+
+// Runs `paint` with its origin at `origin`.
+pub fn Brush.placed(self, origin: Vector, tilt: F64 = 0.0, opacity: F64 = 1.0, paint: fn()) {
+  @pen.save()
+  @pen.translate(origin.x, origin.y)
+  @pen.rotate(tilt)
+  @pen.global_alpha = @pen.global_alpha * opacity
+  paint()
+  @pen.restore()
 }
 
 // A number from 0 to 1 that looks random, but is always the same for one seed.

@@ -7,12 +7,12 @@ import ./tape { Throw }
 import ./vector { Vector }
 
 pub table Puzzle | title: Str {
-  pillar         | "The Pillar"
-  gate           | "The Gate"
-  bell           | "The Bell"
-  wall           | "The Wall"
-  fountain       | "The Fountain"
-  hoist          | "The Hoist"
+  pillar         | "Pillar"
+  gate           | "Gate"
+  bell           | "Bell"
+  wall           | "Wall"
+  fountain       | "Fountain"
+  hoist          | "Hoist"
 }
 
 pub table goal(puzzle: Puzzle) -> Str {
