@@ -3,8 +3,7 @@ import browser
 import ./game
 import ./paint/backdrop
 import ./paint/brush { Brush }
-import ./paint/machinery
-import ./paint/masonry
+import ./paint/scene
 import ./player
 
 pub view Stage() {
@@ -39,8 +38,6 @@ fn animate(canvas: HTMLCanvasElement) {
 }
 
 fn paint(brush: Brush) {
-  world = game.this_loop.frames[player.tick]
   brush.clear()
-  machinery.paint(brush, game.yard, world)
-  for fixture in game.yard.fixtures(0, 0) { masonry.paint(brush, fixture) }
+  scene.paint(brush, game.yard, game.tape, game.this_loop, player.tick)
 }

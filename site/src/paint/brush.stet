@@ -15,6 +15,8 @@ pub fn Brush.for_canvas(canvas: HTMLCanvasElement) -> Brush? {
   pen.set_transform(scale, 0, 0, scale, 0, 0)
   pen.line_cap = :round
   pen.line_join = :round
+  pen.text_align = :center
+  pen.text_baseline = :middle
   Brush { pen }
 }
 
@@ -93,6 +95,14 @@ pub fn Brush.solid(self, color: Str) {
   @fill(color)
   @stroke(ink, 1.8)
 }
+
+pub fn Brush.write(self, words: Str, center: Vector, color: Str, size: F64 = 15.0) {
+  @set_font(size)
+  @pen.fill_style = color
+  @pen.fill_text(words, center.x, center.y)
+}
+
+fn Brush.set_font(self, size: F64) { @pen.font = "700 {size}px system-ui, sans-serif" }
 
 // Runs `paint` with its origin at `origin`.
 pub fn Brush.placed(self, origin: Vector, tilt: F64 = 0.0, opacity: F64 = 1.0, paint: fn()) {

@@ -1,4 +1,5 @@
 // A contact is the moment at which two things begin to touch.
+import ./vector { Vector }
 
 // The parts of a courtyard that can be touched, but that nothing knocks out of place.
 pub table Prop | label: Str {
@@ -34,6 +35,7 @@ pub fn Thing.label(self) -> Text {
 // and `speed` how hard. Two loops share a contact only if all of this is the same in both.
 pub data Contact { tick: Int, mover: Thing, other: Thing, x: Int, y: Int, speed: Int }
 
+pub fn Contact.spot(self) -> Vector { Vector(F64(@x), F64(@y)) }
 pub fn Contact.involves(self, thing: Thing) -> Bool { @mover == thing or @other == thing }
 
 // Names both things, as in "Ball 2 hits the roll".

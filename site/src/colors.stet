@@ -1,0 +1,15 @@
+// Each ball has one color, in the picture and on the timeline.
+import ./rules/contact { Thing }
+
+pub table color_of(thing: Thing) -> Literal {
+  :ball(1) => "#ff6b5e"
+  :ball(2) => "#4fb3ff"
+  :ball(3) => "#5fd38a"
+  :ball(4) => "#c592ff"
+  :ball(5) => "#ffe14d"
+  :ball(6) => "#ff8fcb"
+  :ball(7) => "#45dcd6"
+  :ball(_) => "#f4f1ea"
+  :roll    => "#e5a04c"
+  :prop(_) => "#a9b2c6"
+}
