@@ -17,6 +17,7 @@
 }
 
 h1 { font-size: 1.5rem }
+h2 { margin: 0; font-size: 1.15rem }
 
 .game > header {
   display: flex;

@@ -1,5 +1,6 @@
 // A game in which each replay of the same ten seconds gains one throw, until a pigeon gets fed.
 import widgets/tabs
+import ./controls { Controls }
 import ./game
 import ./rules/puzzles { Puzzle, goal }
 import ./stage { Stage }
@@ -23,6 +24,7 @@ view Page() {
         <p class="goal">{goal(game.puzzle)}</p>
         <Stage/>
       </section>
+      <Controls/>
     </tabs.Panel>
   </main>
 }

@@ -1,12 +1,50 @@
-// The state of the game: which courtyard is showing, and what's on its tape.
+// The state of the game: which courtyard is showing, what's on its tape, and the throw that's being
+// aimed. A loop is never stored, so it can't get out of step with the tape.
+import ./player
 import ./rules/puzzles { Puzzle }
 import ./rules/recording { record }
-import ./rules/tape { Tape }
+import ./rules/tape { Tape, Throw, ticks_per_second }
+
+const first_draft = Throw(30, 35, 40)
 
 pub var puzzle = Puzzle.pillar
 pub var tape = Tape()
 
+// The next throw. It has no effect on the courtyard until it's added.
+pub var draft = first_draft
+
 pub live yard = @puzzle.courtyard()
 pub live this_loop = record(@yard, @tape)
 
-pub fn visit(chosen: Puzzle) { @puzzle = chosen }
+// Loop 0 has no throws, and ball 3 is the one that loop 3 added.
+pub live loop_number = @tape.throws.size
+pub live next_ball = @loop_number + 1
+
+pub fn visit(chosen: Puzzle) {
+  if chosen == @puzzle { return }
+  @puzzle = chosen
+  @tape = Tape()
+  @draft = first_draft
+  player.rewind()
+}
+
+// The tape stops at the throw's moment, to show what the ball would be thrown into.
+pub fn aim(throw: Throw) {
+  if @tape.is_full() { return }
+  @draft = throw
+  player.pause_at(throw.tick)
+}
+
+pub fn add_throw() {
+  if not @tape.add(@draft) { return }
+
+  // Two balls that left together would only hit each other.
+  @draft = @draft.nudged(ticks: ticks_per_second)
+  player.rewind()
+}
+
+// The throw becomes the draft again, so that a near miss only needs a nudge.
+pub fn take_back() {
+  @draft = @tape.remove_newest() else return
+  player.rewind()
+}

@@ -17,3 +17,16 @@ pub fn color_at(tab: BrowserTab, x: F64, y: F64) -> Text {
   color = tab.color_at(picture, x * scale, y * scale)
   if color.a == 0 { "clear" } else { "#{color.r.hex(2)}{color.g.hex(2)}{color.b.hex(2)}" }
 }
+
+pub fn set_dials(tab: BrowserTab, tick: Int, angle: Int, strength: Int) {
+  tab.type("Moment", "{tick}")
+  tab.type("Angle", "{angle}")
+  tab.type("Strength", "{strength}")
+}
+
+pub fn add_throw(tab: BrowserTab, tick: Int, angle: Int, strength: Int) {
+  set_dials(tab, tick, angle, strength)
+  tab.click("Add throw")
+}
+
+pub fn dials(tab: BrowserTab) -> List<Text> { tab.texts(css(".reading")) }

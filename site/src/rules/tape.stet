@@ -23,6 +23,15 @@ pub fn Throw.new(tick: Tick, angle: Angle, strength: Strength) -> Throw {
   Throw { tick, angle, strength }
 }
 
+// Each part stops at the end of its range.
+pub fn Throw.nudged(self, ticks: Int = 0, degrees: Int = 0, percent: Int = 0) -> Throw {
+  Throw {
+    tick: (@tick + ticks).clamp(0, last_tick),
+    angle: (@angle + degrees).clamp(-steepest_angle, steepest_angle),
+    strength: (@strength + percent).clamp(least_strength, full_strength),
+  }
+}
+
 // The throws are in the order that they were added, which needn't be the order that they happen in.
 // Other files can't write them, so a throw can only change by being the newest and being removed.
 pub type Tape { pub readonly throws: List<Throw> }

@@ -4,6 +4,8 @@ const skimmer = Throw { tick: 1, angle: -5, strength: 100 }
 expect lob.summary() == "1.50 s · 60° · 45%"
 expect skimmer.summary() == "0.02 s · -5° · 100%"
 expect time_text(last_tick) == "9.98 s"
+expect lob.nudged(ticks: 1, degrees: -2, percent: 3) == Throw(91, 58, 48)
+expect skimmer.nudged(ticks: -9, degrees: -99, percent: 1) == Throw(0, -85, 100)
 
 test "the newest throw is the one added last, even if it happens first" {
   var tape = Tape()

@@ -1,0 +1,90 @@
+// The panel where the next throw is set, added and taken back.
+import icons { Icon }
+import ./colors { color_of }
+import ./game
+import ./rules/tape { Throw, full_strength, last_tick, least_strength, steepest_angle, time_text }
+
+pub view Controls() {
+  <section class="controls" aria-label="Next throw" style.--ball={color_of(:ball(game.next_ball))}>
+    if game.tape.is_full() {
+      <h2>"The tape is full"</h2>
+      <p>"It holds {tape.max_throws} throws. Take one back to try something else."</p>
+    } else {
+      <h2><span class="ball">"{game.next_ball}"</span>"Next throw"</h2>
+      <Dials/>
+    }
+    <div class="buttons">
+      // A double click adds only one throw.
+      <button
+        class="primary"
+        disabled={game.tape.is_full()}
+        on.click={if event.click_count < 2 { game.add_throw() }}
+      >
+        <Icon name={icons.plus}/>"Add throw"
+      </button>
+      <button disabled={game.loop_number == 0} on.click={game.take_back()}>
+        <Icon name={icons.undo_2}/>"Take back"
+      </button>
+    </div>
+  </section>
+}
+
+view Dials() {
+  draft = game.draft
+
+  <Dial
+    name="Moment"
+    reading={time_text(draft.tick)}
+    setting={draft.tick}
+    low={0}
+    high={last_tick}
+    on.turn={game.aim(Throw { ..game.draft, tick: value })}
+  />
+  <Dial
+    name="Angle"
+    reading="{draft.angle}°"
+    setting={draft.angle}
+    low={-steepest_angle}
+    high={steepest_angle}
+    on.turn={game.aim(Throw { ..game.draft, angle: value })}
+  />
+  <Dial
+    name="Strength"
+    reading="{draft.strength}%"
+    setting={draft.strength}
+    low={least_strength}
+    high={full_strength}
+    on.turn={game.aim(Throw { ..game.draft, strength: value })}
+  />
+}
+
+// A slider, with a button on each side for single steps.
+view Dial(name: Str, reading: Str, setting: Int, low: Int, high: Int, on.turn: Int) {
+  <div class="dial">
+    <span>{name}</span>
+    <button
+      class="ghost icon small"
+      aria-label="{name} down"
+      on.click={on.turn(max(setting - 1, low))}
+    >
+      <Icon name={icons.minus}/>
+    </button>
+    <input
+      type="range"
+      aria-label={name}
+      aria-valuetext={reading}
+      min={low}
+      max={high}
+      value={setting}
+      on.input={on.turn(value)}
+    />
+    <button
+      class="ghost icon small"
+      aria-label="{name} up"
+      on.click={on.turn(min(setting + 1, high))}
+    >
+      <Icon name={icons.plus}/>
+    </button>
+    <span class="reading">{reading}</span>
+  </div>
+}
