@@ -1,4 +1,4 @@
-// The picture of the courtyard.
+// The picture of the courtyard. The backdrop has a canvas of its own, behind all that moves.
 import browser
 import ./game
 import ./paint/backdrop
@@ -8,16 +8,9 @@ import ./player
 
 pub view Stage() {
   <div class="stage">
-    <canvas
-      width="1920"
-      height="1080"
-      aria-hidden="true"
-      on.mount={paint_backdrop(element)}
-    ></canvas>
+    <canvas aria-hidden="true" on.mount={keep_backdrop_painted(element)}></canvas>
     <canvas
       id="courtyard"
-      width="1920"
-      height="1080"
       role="img"
       aria-label="The courtyard"
       on.mount={await animate(element)}
@@ -25,19 +18,18 @@ pub view Stage() {
   </div>
 }
 
-fn paint_backdrop(canvas: HTMLCanvasElement) {
-  if Brush.for_canvas(canvas) is some(brush) { backdrop.paint(brush) }
+fn keep_backdrop_painted(canvas: HTMLCanvasElement) {
+  ResizeObserver(_ => if Brush.start_picture(canvas) is some(brush) { backdrop.paint(brush) })
+    .observe(canvas)
 }
 
 fn animate(canvas: HTMLCanvasElement) {
-  brush = Brush.for_canvas(canvas) else return
   loop {
-    paint(brush)
+    if Brush.start_picture(canvas) is some(brush) { paint(brush) }
     _ = await Window.next_frame()
   }
 }
 
 fn paint(brush: Brush) {
-  brush.clear()
   scene.paint(brush, game.yard, game.tape, game.this_loop, player.tick)
 }

@@ -9,18 +9,25 @@ pub const ink = "#3b2a2c"
 
 pub type Brush { pen: CanvasRenderingContext2D }
 
-pub fn Brush.for_canvas(canvas: HTMLCanvasElement) -> Brush? {
+// Wipes the canvas, and gives it a pixel for each of the screen's, so that lines are sharp.
+pub fn Brush.start_picture(canvas: HTMLCanvasElement) -> Brush? {
   pen = try canvas.get_context("2d")
-  scale = F64(canvas.width) / width
+  across = (F64(canvas.client_width) * window.device_pixel_ratio).to_int_clamped(1)
+  scale = F64(across) / width
+  down = (height * scale).to_int_clamped(1)
+  if (canvas.width, canvas.height) != (across, down) {
+    canvas.width = across
+    canvas.height = down
+  }
+
   pen.set_transform(scale, 0, 0, scale, 0, 0)
+  pen.clear_rect(0, 0, width, height)
   pen.line_cap = :round
   pen.line_join = :round
   pen.text_align = :center
   pen.text_baseline = :middle
   Brush { pen }
 }
-
-pub fn Brush.clear(self) { @pen.clear_rect(0, 0, width, height) }
 
 // Each of these starts a shape, for `fill`, `stroke` or `solid` to paint.
 pub fn Brush.box(self, x: F64, y: F64, across: F64, down: F64, corner: F64 = 0.0) -> Brush {
