@@ -5,6 +5,7 @@
 :root {
   --font-heading: "Iowan Old Style", "Palatino Linotype", Georgia, serif;
   --panel: #25211f;
+  --fed: #8fe3a8;
   --amber: #ffc65c;
 }
 
@@ -31,7 +32,10 @@ h2 { margin: 0; font-size: 1.15rem }
 
 .deck {
   display: grid;
-  grid-template-columns: minmax(0, 1fr) 360px;
+  grid-template:
+    "screen controls" auto
+    "screen contacts" 1fr
+    "timeline contacts" auto / minmax(0, 1fr) 370px;
   gap: 12px;
   margin: 0;
   padding: 0;
@@ -39,10 +43,13 @@ h2 { margin: 0; font-size: 1.15rem }
 
 .deck > section { min-width: 0; border-radius: 12px; background: var(--panel) }
 
-.screen { overflow: hidden }
+.screen { grid-area: screen; overflow: hidden }
+.controls { grid-area: controls }
+.timeline { grid-area: timeline }
+
 .goal { margin: 0; padding: 8px 14px }
 
 @media (width < 980px) {
   .game { padding-inline: 8px }
-  .deck { grid-template-columns: minmax(0, 1fr) }
+  .deck { grid-template: "screen" "controls" "timeline" "contacts" / minmax(0, 1fr) }
 }

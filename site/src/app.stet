@@ -1,9 +1,11 @@
 // A game in which each replay of the same ten seconds gains one throw, until a pigeon gets fed.
 import widgets/tabs
+import widgets/tooltips
 import ./controls { Controls }
 import ./game
 import ./rules/puzzles { Puzzle, goal }
 import ./stage { Stage }
+import ./transport { Timeline }
 
 view Page() {
   <main class="game dark">
@@ -25,6 +27,8 @@ view Page() {
         <Stage/>
       </section>
       <Controls/>
+      <Timeline/>
     </tabs.Panel>
+    <tooltips.Tooltips/>
   </main>
 }

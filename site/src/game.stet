@@ -4,6 +4,7 @@ import ./player
 import ./rules/puzzles { Puzzle }
 import ./rules/recording { record }
 import ./rules/tape { Tape, Throw, ticks_per_second }
+import ./rules/timeline
 
 const first_draft = Throw(30, 35, 40)
 
@@ -15,6 +16,9 @@ pub var draft = first_draft
 
 pub live yard = @puzzle.courtyard()
 pub live this_loop = record(@yard, @tape)
+pub live last_loop = record(@yard, @tape.previous())
+pub live marks = timeline.marks(@last_loop.contacts, @this_loop.contacts)
+pub live departure = timeline.first_departure(@last_loop.contacts, @this_loop.contacts)
 
 // Loop 0 has no throws, and ball 3 is the one that loop 3 added.
 pub live loop_number = @tape.throws.size

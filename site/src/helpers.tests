@@ -1,4 +1,4 @@
-import test_tabs { BrowserTab, css, open_blank_tab, wait }
+import test_tabs { BrowserTab, css, open_blank_tab, role, wait }
 
 pub const picture = css("#courtyard")
 
@@ -30,3 +30,5 @@ pub fn add_throw(tab: BrowserTab, tick: Int, angle: Int, strength: Int) {
 }
 
 pub fn dials(tab: BrowserTab) -> List<Text> { tab.texts(css(".reading")) }
+pub fn throws(tab: BrowserTab) -> List<Text> { tab.texts(css(".throw")) }
+pub fn counter(tab: BrowserTab) -> Text { tab.texts(role(:timer))[0] }

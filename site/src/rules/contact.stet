@@ -38,6 +38,8 @@ pub data Contact { tick: Int, mover: Thing, other: Thing, x: Int, y: Int, speed:
 pub fn Contact.spot(self) -> Vector { Vector(F64(@x), F64(@y)) }
 pub fn Contact.involves(self, thing: Thing) -> Bool { @mover == thing or @other == thing }
 
+pub fn Contact.is_feeding(self) -> Bool { @mover == :roll and @other == :prop(:pigeon) }
+
 // Names both things, as in "Ball 2 hits the roll".
 pub fn Contact.description(self) -> Text {
   sentence = "{@mover.label()} {verb(@mover, @other)} {@other.label()}"

@@ -22,7 +22,7 @@ pub fn record(yard: Courtyard, tape: Tape) -> Recording {
 
 // The tick at which the pigeon gets the roll, if it does.
 pub fn Recording.fed_at(self) -> Int? {
-  @contacts.first_where(contact => contact.mover == :roll and contact.other == :prop(:pigeon))?.tick
+  @contacts.first_where(contact => contact.is_feeding())?.tick
 }
 
 // Removing the newest throw brings back the loop from before it, in every frame and every contact.

@@ -1,0 +1,90 @@
+.lanes {
+  --names: 13.2em;
+  position: relative;
+  display: grid;
+  gap: 2px;
+  padding-top: 22px;
+  font-size: 0.8rem;
+  font-variant-numeric: tabular-nums;
+  user-select: none;
+}
+
+.lane {
+  display: grid;
+  grid-template-columns: var(--names) minmax(0, 1fr);
+  align-items: center;
+}
+
+.name { display: flex; gap: 8px; color: var(--muted-foreground); white-space: nowrap }
+.name b { color: var(--color) }
+
+.track {
+  position: relative;
+  height: 22px;
+  border-radius: 3px;
+  background: linear-gradient(90deg, #ffffff14 1px, transparent 0) 0 0 / 10% 100%, #151210;
+  cursor: ew-resize;
+  touch-action: pan-y;
+}
+
+.ruler .track { display: flex; height: 18px; background-color: transparent }
+.ruler .track span { flex: 1; padding-left: 4px; color: var(--muted-foreground); font-size: 0.7rem }
+
+.flight {
+  position: absolute;
+  inset: 3px 0;
+  border-left: 3px solid var(--color);
+  background: color-mix(in srgb, var(--color) 14%, transparent);
+}
+
+.mark, .cue {
+  position: absolute;
+  top: 50%;
+  display: grid;
+  place-content: center;
+  width: var(--size);
+  height: var(--size);
+  border-radius: 50%;
+  background: var(--color);
+  color: var(--panel);
+  translate: -50% -50%;
+}
+
+.mark { --size: 9px; cursor: pointer }
+.mark:hover { scale: 1.3 }
+.mark-added { z-index: 1; border: 1.5px solid white; border-radius: 1px; rotate: 45deg }
+.mark-spoiled { background: none; color: var(--muted-foreground) }
+
+.feeding:not(.mark-spoiled) {
+  --size: 20px;
+  z-index: 2;
+  border-radius: 50%;
+  background: var(--fed);
+  rotate: none;
+}
+
+.cue { --size: 20px; outline: 1.5px dashed var(--color); outline-offset: 1px; font-weight: 700 }
+
+.overlay { position: absolute; inset: 0 0 0 var(--names); pointer-events: none }
+.flag, .playhead { position: absolute; bottom: 0; width: 2px; margin-left: -1px }
+.playhead { top: 22px; background: #ffffffcc }
+.flag { top: 0; background: var(--amber) }
+
+.flag span {
+  position: absolute;
+  left: 0;
+  padding: 0 8px;
+  border-radius: 0 4px 4px 0;
+  background: var(--amber);
+  color: var(--panel);
+  font-weight: 700;
+  white-space: nowrap;
+}
+
+.flag.late span { inset: 0 0 auto auto; border-radius: 4px 0 0 4px }
+
+@media (width < 640px) {
+  .lanes { --names: 0px }
+  .lane { grid-template-columns: minmax(0, 1fr) }
+  .flag span { padding-inline: 4px; font-size: 0.65rem }
+}

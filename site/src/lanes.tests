@@ -1,0 +1,92 @@
+import test_tabs { BrowserTab, css, role, wait }
+import ./helpers { add_throw, counter, dials, open_game, throws }
+
+with test_tabs
+
+const ruler = css(".ruler .track")
+
+// The tick that an element's middle stands at, going by the ruler.
+fn tick_under(tab: BrowserTab, target: Str) -> F64 {
+  (scale, box) = (tab.bounding_box(ruler), tab.bounding_box(target))
+  ((box.x + box.width / 2 - scale.x) / scale.width * 600).round()
+}
+
+fn departure(tab: BrowserTab) -> Text { tab.texts(css(".departure"))[0] }
+
+test "earlier throws keep their moment, angle and strength" {
+  tab = open_game()
+  add_throw(tab, 121, 12, 65)
+  add_throw(tab, 1, -40, 99)
+  add_throw(tab, 121, 80, 10)
+  tab.click("Take back")
+  tab.type("Angle", "3")
+  expect throws(tab) == ["2.02 s · 12° · 65%", "0.02 s · -40° · 99%"]
+}
+
+// A level throw falls for 45 ticks before it lands.
+test "the first contact is flagged at its place on the ruler" {
+  tab = open_game()
+  expect departure(tab).starts_with("The tape is blank.") and tab.count(css(".flag")) == 0
+  add_throw(tab, 300, 0, 20)
+  expect departure(tab) == "First departs from loop 0 at 5.75 s: Ball 1 hits the cobbles"
+  expect tick_under(tab, css(".flag")) == 345.0
+
+  landing = role(:img, "5.75 s: Ball 1 hits the cobbles (new)")
+  expect tick_under(tab, landing) == 345.0
+  tab.click(landing)
+  expect counter(tab) == "5.75 s" and tick_under(tab, css(".playhead")) == 345.0
+}
+
+test "a newcomer that spoils a throw is named, and taking it back restores the timeline" {
+  tab = open_game()
+  add_throw(tab, 30, 12, 65)
+  tab.click(css(".departure button"))
+  before = tab.screen().cut_text("Loop 1").1
+
+  add_throw(tab, 0, 55, 35)
+  expect departure(tab) == "First departs from loop 1 at 0.67 s: Ball 2 hits ball 1"
+  expect tab.texts(css(".flag")) == ["Ball 2 hits ball 1"]
+  expect tab.count(role(:img, "0.67 s: Ball 2 hits ball 1 (new)")) == 2
+  expect tab.count(role(:img, "1.17 s: Ball 1 hits the roll (spoiled)")) == 2
+
+  tab.click("Take back")
+  tab.click(css(".departure button"))
+  expect before is not none and tab.screen().cut_text("Loop 1").1 == before
+}
+
+test "a throw that's too late to touch anything makes no departure" {
+  tab = open_game()
+  add_throw(tab, 30, 0, 20)
+  add_throw(tab, 599, 45, 50)
+  expect departure(tab) == "Every contact is the same as in loop 1."
+  expect tab.count(css(".flag")) == 0
+}
+
+test "the ruler scrubs the tape, and the last lane moves the next throw" {
+  tab = open_game()
+  length = tab.bounding_box(ruler).width
+  tab.point_at(ruler, length * 0.2, 8)
+  tab.pointer_down()
+  tab.point_at(ruler, length * 0.7, 8)
+  tab.pointer_up()
+  tab.point_at(ruler, length * 0.1, 8)
+  expect counter(tab) == "7.00 s" and dials(tab)[0] == "0.50 s"
+
+  tab.point_at(css(".next .track"), length * 0.3, 8)
+  tab.pointer_down()
+  expect counter(tab) == "3.00 s" and dials(tab)[0] == "3.00 s"
+  tab.point_at(css(".next .track"), length + 50, 8)
+  expect dials(tab)[0] == "9.98 s"
+}
+
+test "the tape stays where it's paused, and plays on from there" {
+  tab = open_game()
+  tab.type("Moment", "120")
+  wait(1s)
+  expect counter(tab) == "2.00 s"
+  tab.click("Play")
+  wait(1.6s)
+  tab.click("Pause")
+  wait(1s)
+  expect counter(tab).starts_with("3.")
+}
