@@ -38,7 +38,7 @@ view Dials() {
     setting={draft.tick}
     low={0}
     high={last_tick}
-    on.turn={game.aim(Throw { ..game.draft, tick: value })}
+    on.turn={game.set_draft(Throw { ..game.draft, tick: value })}
   />
   <Dial
     name="Angle"
@@ -46,7 +46,7 @@ view Dials() {
     setting={draft.angle}
     low={-steepest_angle}
     high={steepest_angle}
-    on.turn={game.aim(Throw { ..game.draft, angle: value })}
+    on.turn={game.set_draft(Throw { ..game.draft, angle: value })}
   />
   <Dial
     name="Strength"
@@ -54,7 +54,7 @@ view Dials() {
     setting={draft.strength}
     low={least_strength}
     high={full_strength}
-    on.turn={game.aim(Throw { ..game.draft, strength: value })}
+    on.turn={game.set_draft(Throw { ..game.draft, strength: value })}
   />
 }
 

@@ -1,6 +1,7 @@
 // The state of the game: which courtyard is showing, what's on its tape, and the throw that's being
 // aimed. A loop is never stored, so it can't get out of step with the tape.
 import ./player
+import ./rules/aim { preview }
 import ./rules/puzzles { Puzzle }
 import ./rules/recording { record }
 import ./rules/tape { Tape, Throw, ticks_per_second }
@@ -19,6 +20,7 @@ pub live this_loop = record(@yard, @tape)
 pub live last_loop = record(@yard, @tape.previous())
 pub live marks = timeline.marks(@last_loop.contacts, @this_loop.contacts)
 pub live departure = timeline.first_departure(@last_loop.contacts, @this_loop.contacts)
+pub live forecast = preview(@yard, @tape, @this_loop, @draft)
 
 // Loop 0 has no throws, and ball 3 is the one that loop 3 added.
 pub live loop_number = @tape.throws.size
@@ -33,7 +35,7 @@ pub fn visit(chosen: Puzzle) {
 }
 
 // The tape stops at the throw's moment, to show what the ball would be thrown into.
-pub fn aim(throw: Throw) {
+pub fn set_draft(throw: Throw) {
   if @tape.is_full() { return }
   @draft = throw
   player.pause_at(throw.tick)

@@ -53,7 +53,7 @@ view Lane(thing: Thing, name: Str, throw: Throw?) {
 view NextLane() {
   <div class="lane next" style.--color={color_of(:ball(game.next_ball))}>
     <span class="name"><b>"Ball {game.next_ball}"</b><span>"drag it to its moment"</span></span>
-    <Track on.pick={game.aim(Throw { ..game.draft, tick: value })}>
+    <Track on.pick={game.set_draft(Throw { ..game.draft, tick: value })}>
       <span class="cue" style.left="{percent(game.draft.tick)}%">"{game.next_ball}"</span>
     </Track>
   </div>

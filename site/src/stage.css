@@ -9,3 +9,5 @@ canvas {
   width: 100%;
   height: 100%;
 }
+
+#courtyard { cursor: crosshair; touch-action: none }

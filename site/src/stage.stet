@@ -1,8 +1,10 @@
 // The picture of the courtyard. The backdrop has a canvas of its own, behind all that moves.
 import browser
 import ./game
+import ./gesture
 import ./paint/backdrop
 import ./paint/brush { Brush }
+import ./paint/guides
 import ./paint/scene
 import ./player
 
@@ -14,6 +16,10 @@ pub view Stage() {
       role="img"
       aria-label="The courtyard"
       on.mount={await animate(element)}
+      on.pointerdown={gesture.press(event)}
+      on.pointermove={gesture.move(event)}
+      on.pointerup={gesture.release(event)}
+      on.pointercancel={gesture.cancel()}
     ></canvas>
   </div>
 }
@@ -32,4 +38,14 @@ fn animate(canvas: HTMLCanvasElement) {
 
 fn paint(brush: Brush) {
   scene.paint(brush, game.yard, game.tape, game.this_loop, player.tick)
+  paint_aim(brush)
+}
+
+fn paint_aim(brush: Brush) {
+  forecast = game.forecast else return
+  if player.motion == :paused and player.tick == game.draft.tick {
+    guides.full_aim(brush, game.next_ball, game.draft, forecast)
+  } else if game.loop_number == 0 {
+    guides.invitation(brush, forecast)
+  }
 }

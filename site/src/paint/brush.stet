@@ -109,6 +109,18 @@ pub fn Brush.write(self, words: Str, center: Vector, color: Str, size: F64 = 15.
   @pen.fill_text(words, center.x, center.y)
 }
 
+// Words on a rounded label, which is moved if need be to stay in the picture.
+pub fn Brush.caption(self, words: Str, center: Vector, color: Str) {
+  // They're larger in a small picture, so that they can be read on a phone.
+  size = if @pen.canvas.client_width < 600 { 26.0 } else { 15.0 }
+  @set_font(size)
+  half = Vector(@pen.measure_text(words).width / 2 + size * 0.7, size * 0.9)
+  x = center.x.clamp(half.x + 20, width - half.x - 20)
+  y = center.y.clamp(half.y + 4, height - half.y - 4)
+  @box(x - half.x, y - half.y, half.x * 2, half.y * 2, corner: half.y).solid(color)
+  @write(words, Vector(x, y + 1), ink, size: size)
+}
+
 fn Brush.set_font(self, size: F64) { @pen.font = "700 {size}px system-ui, sans-serif" }
 
 // Runs `paint` with its origin at `origin`.

@@ -1,0 +1,52 @@
+// Aiming on the picture. A press aims, and letting go after a drag adds the throw.
+import ./game
+import ./player
+import ./rules/aim { throw_toward }
+import ./rules/courtyard { width }
+import ./rules/tape { Throw, Tick }
+import ./rules/vector { Vector }
+
+// A pointer that has moved fewer of the screen's pixels than this has only been pressed.
+const least_drag = 8.0
+
+data Drag { pointer: Int, start: Vector, has_moved: Bool = false, draft_before: Throw }
+
+var drag: Drag? = none
+
+pub fn press(event: PointerEvent) {
+  if event.button != 0 or game.tape.is_full() { return }
+  if @drag is some(drag) and drag.pointer != event.id { return }
+
+  @drag = Drag { pointer: event.id, start: Vector(event.x, event.y), draft_before: game.draft }
+
+  // Someone who has stopped the tape is aiming at the moment that they can see.
+  aim_at(event, if player.motion == :paused { player.tick } else { game.draft.tick })
+}
+
+pub fn move(event: PointerEvent) {
+  held = drag_of(event) else return
+  if (Vector(event.x, event.y) - held.start).length() >= least_drag {
+    @drag = Drag { ..held, has_moved: true }
+  }
+
+  aim_at(event, game.draft.tick)
+}
+
+pub fn release(event: PointerEvent) {
+  ended = drag_of(event) else return
+  @drag = none
+  if ended.has_moved { game.add_throw() }
+}
+
+// Gives up the drag, and puts the dials back as they were.
+pub fn cancel() {
+  if @drag.take() is some(abandoned) { game.set_draft(abandoned.draft_before) }
+}
+
+fn drag_of(event: PointerEvent) -> Drag? {
+  if @drag?.pointer == event.id { @drag } else { none }
+}
+
+fn aim_at(event: PointerEvent, tick: Tick) {
+  game.set_draft(throw_toward(Vector(event.x, event.y) * (width / event.width), tick))
+}

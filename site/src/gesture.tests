@@ -1,0 +1,72 @@
+import test_tabs { BrowserTab, css }
+import ./helpers { color_at, counter, dials, open_game, picture, set_dials, throws }
+
+with test_tabs
+
+fn scale(tab: BrowserTab) -> F64 { tab.bounding_box(picture).width / 960 }
+
+// The distances are from the thrower's hand.
+fn point(tab: BrowserTab, right: F64, up: F64) {
+  tab.point_at(picture, (92 + right) * scale(tab), (268 - up) * scale(tab))
+}
+
+fn start_drag(tab: BrowserTab) {
+  point(tab, 50, 0)
+  tab.pointer_down()
+  point(tab, 140, 105)
+}
+
+test "a drag stops the tape at the throw's moment, and letting go adds it" {
+  tab = open_game()
+  start_drag(tab)
+  expect counter(tab) == "0.50 s" and throws(tab).is_empty()
+  tab.pointer_up()
+  point(tab, 300, 0)
+  expect throws(tab) == ["0.50 s · 37° · 50%"]
+  expect dials(tab) == ["1.50 s", "37°", "50%"]
+}
+
+test "a drag on a paused tape throws at the moment that's showing" {
+  tab = open_game()
+  tab.click(css(".ruler .track"))
+  start_drag(tab)
+  tab.pointer_up()
+  expect throws(tab) == ["5.00 s · 37° · 50%"]
+}
+
+test "a click aims without throwing" {
+  tab = open_game()
+  point(tab, 210, 0)
+  tab.pointer_down()
+  tab.pointer_up()
+  expect dials(tab) == ["0.50 s", "0°", "60%"] and throws(tab).is_empty()
+}
+
+test "a touch that's interrupted adds nothing, and puts the dials back" {
+  tab = open_game()
+  tab.finger_down(picture, 200, 200)
+  tab.finger_move(picture, 300, 100)
+  tab.cancel_touch()
+  expect dials(tab) == ["0.50 s", "35°", "40%"] and throws(tab).is_empty()
+}
+
+test "a second finger doesn't disturb the first" {
+  tab = open_game()
+  tab.finger_down(picture, 200, 100)
+  tab.finger_move(picture, 302 * scale(tab), 268 * scale(tab))
+  tab.finger_down(picture, 500, 100, finger: 2)
+  tab.finger_move(picture, 600, 50, finger: 2)
+  tab.finger_up(finger: 2)
+  expect throws(tab).is_empty()
+  tab.finger_up()
+  expect throws(tab) == ["0.50 s · 0° · 60%"]
+}
+
+// After 21 ticks, a level throw at 340 units a second has gone 119 and dropped 43.
+test "the dots show the path that the ball would take" {
+  tab = open_game()
+  set_dials(tab, 0, 0, 40)
+  expect color_at(tab, 92 + 119, 268 + 43.4) == "#ff6b5e"
+  tab.type("Angle", "60")
+  expect color_at(tab, 92 + 119, 268 + 43.4) == "clear"
+}

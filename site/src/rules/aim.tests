@@ -1,0 +1,20 @@
+import ./helpers { tape_of }
+import ./puzzles { Puzzle }
+import ./recording { record }
+import ./timeline { first_departure }
+
+expect throw_toward(hand + Vector(140, -105), 7) == Throw(7, 37, 50)
+expect throw_toward(hand, 0) == Throw(0, 0, 10)
+expect throw_toward(hand + Vector(-900, 5), 0) == Throw(0, -85, 100)
+
+test "every throw can be pointed at" (throw: Throw) {
+  expect throw_toward(spot_for(throw), throw.tick) == throw
+}
+
+test "a preview foretells the next loop's first departure" (puzzle: Puzzle, throws: List<Throw>) {
+  (yard, tape) = (puzzle.courtyard(), tape_of(throws))
+  draft = tape.throws.last() else return
+  before = record(yard, tape.previous())
+  foretold = preview(yard, tape.previous(), before, draft) else panic("the tape had room")
+  expect foretold.contact == first_departure(before.contacts, record(yard, tape).contacts)?.contact
+}
