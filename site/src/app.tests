@@ -1,5 +1,5 @@
 import test_tabs { css, wait }
-import ./helpers { color_at, open_game }
+import ./helpers { add_throw, color_at, open_game }
 
 with test_tabs
 
@@ -27,4 +27,26 @@ test "the roll is painted where it is at each moment, loop after loop" {
   expect color_at(tab, 380, 419) == "clear"
   wait(5.8s)
   expect color_at(tab, 380, 419) == "#e5a04c"
+}
+
+test "a ghost shows where the roll was in the last loop, once it's somewhere else" {
+  tab = open_game()
+  add_throw(tab, 30, 12, 65)
+  tab.type("Angle", "-80")
+  tab.type("Moment", "20")
+  expect color_at(tab, 480, 369) == "#e5a04c"
+  tab.type("Moment", "400")
+  expect color_at(tab, 480, 369) != "clear"
+
+  // In the next loop, the roll goes the same way as it did in this one.
+  tab.click("Add throw")
+  tab.type("Moment", "400")
+  expect color_at(tab, 480, 369) == "clear"
+}
+
+test "the first departure is ringed where it happens" {
+  tab = open_game()
+  add_throw(tab, 300, 0, 20)
+  tab.click(css(".departure button"))
+  expect color_at(tab, 221 + 26, 481) == "#ffc65c"
 }

@@ -24,7 +24,7 @@ pub fn pause_at(moment: Int) {
 // Winds back to the start, and plays from there.
 pub fn rewind() {
   @motion = :rewinding
-  if Window.matches_media("(prefers-reduced-motion: reduce)") { @position = 0.0 }
+  if Window.matches_media("(prefers-reduced-motion: reduce)") { wind_back(@position) }
 }
 
 task run {

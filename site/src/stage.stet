@@ -4,6 +4,7 @@ import ./game
 import ./gesture
 import ./paint/backdrop
 import ./paint/brush { Brush }
+import ./paint/echoes
 import ./paint/guides
 import ./paint/scene
 import ./player
@@ -38,6 +39,10 @@ fn animate(canvas: HTMLCanvasElement) {
 
 fn paint(brush: Brush) {
   scene.paint(brush, game.yard, game.tape, game.this_loop, player.tick)
+  if player.motion == :rewinding { return echoes.rewind_streaks(brush, player.tick) }
+
+  echoes.ghosts(brush, game.last_loop.frames[player.tick], game.this_loop.frames[player.tick])
+  if game.departure is some(mark) { echoes.departure(brush, mark.contact, player.tick) }
   paint_aim(brush)
 }
 
