@@ -46,6 +46,7 @@ h2 { margin: 0; font-size: 1.15rem }
 .screen { grid-area: screen; overflow: hidden }
 .controls { grid-area: controls }
 .timeline { grid-area: timeline }
+.contacts { grid-area: contacts }
 
 .goal { margin: 0; padding: 8px 14px }
 

@@ -1,6 +1,7 @@
 // A game in which each replay of the same ten seconds gains one throw, until a pigeon gets fed.
 import widgets/tabs
 import widgets/tooltips
+import ./contact_list { ContactList }
 import ./controls { Controls }
 import ./game
 import ./rules/puzzles { Puzzle, goal }
@@ -28,6 +29,7 @@ view Page() {
       </section>
       <Controls/>
       <Timeline/>
+      <ContactList/>
     </tabs.Panel>
     <tooltips.Tooltips/>
   </main>

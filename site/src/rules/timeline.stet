@@ -3,7 +3,7 @@ import ./contact { Contact }
 
 // A contact is in both loops, only in this one, or only in the one before.
 pub table Change | label: Str {
-  repeated       | "repeats"
+  repeated       | "repeated"
   added          | "new"
   spoiled        | "spoiled"
 }

@@ -13,7 +13,7 @@ expect first_departure([bounce(5), bounce(9)], [bounce(5)]) == spoiled(bounce(9)
 test "the marks tell repeated, new and spoiled contacts apart, in order of time" {
   found = marks([bounce(10), bounce(30)], [bounce(10), bounce(20, ball: 2), bounce(40)])
   expect found.map(mark => "{mark.contact.tick} {mark.change.label}")
-    == ["10 repeats", "20 new", "30 spoiled", "40 new"]
+    == ["10 repeated", "20 new", "30 spoiled", "40 new"]
 }
 
 test "a contact at the same tick but in another place is a difference" {

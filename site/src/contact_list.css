@@ -1,0 +1,23 @@
+/* Its rows scroll, and so don't stretch the page. */
+.contacts {
+  display: flex;
+  flex-direction: column;
+  min-height: 320px;
+  overflow: hidden;
+  contain: size;
+}
+
+header { display: flex; flex-wrap: wrap; align-items: baseline; gap: 0 10px; padding: 12px 14px 6px }
+h2 { margin-inline-end: auto }
+
+.tally { color: var(--muted-foreground); font-size: 0.75rem }
+
+.rows { min-height: 0; margin: 0; border: 0; border-radius: 0; --row-background: var(--panel) }
+.rows :global(table) { font-size: 0.8rem; font-variant-numeric: tabular-nums }
+.rows :global(:is(th, td)) { padding-inline: 6px }
+.rows :global(td) { height: auto; padding-block: 4px }
+.rows :global(tr:has(.first-departure)) { --row-background: #4a3a1e }
+
+.first-departure { color: var(--amber); font-weight: 700 }
+.words-repeated { color: var(--muted-foreground) }
+.words-spoiled { color: var(--muted-foreground); text-decoration: line-through }

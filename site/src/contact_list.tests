@@ -1,0 +1,37 @@
+import test_tabs { css }
+import ./helpers { add_throw, counter, open_game }
+
+with test_tabs
+
+test "the list tells a winning throw's story, and a time in it seeks the tape" {
+  tab = open_game()
+  expect tab.is_visible("Nothing has touched anything yet.")
+  add_throw(tab, 30, 12, 65)
+  expect tab.texts(css("tbody tr:has(button)")) == [
+    "1.17 s Ball 1 hits the roll new",
+    "1.30 s Ball 1 hits the pillar new",
+    "1.57 s Ball 1 hits the pillar new",
+    "1.98 s The roll hits the far wall new",
+    "2.00 s The roll hits the cobbles new",
+    "2.10 s Ball 1 hits the cobbles new",
+    "2.27 s The roll reaches the pigeon new",
+    "2.63 s Ball 1 hits the cobbles new",
+    "2.90 s Ball 1 hits the cobbles new",
+  ]
+
+  tab.click("2.27 s")
+  expect counter(tab) == "2.27 s"
+}
+
+test "the list counts what a newcomer changed, and picks out the first change" {
+  tab = open_game()
+  add_throw(tab, 30, 12, 65)
+  add_throw(tab, 0, 55, 35)
+  expect tab.texts(css(".tally")) == ["● 0 repeated", "◆ 14 new", "✕ 9 spoiled"]
+  expect tab.texts(css(".first-departure")) == ["Ball 2 hits ball 1"]
+
+  tab.click("Take back")
+  add_throw(tab, 540, 0, 20)
+  expect tab.texts(css(".tally")) == ["● 9 repeated", "◆ 1 new", "✕ 0 spoiled"]
+  expect tab.texts(css("tr:has(.first-departure)")) == ["9.75 s Ball 2 hits the cobbles new"]
+}
