@@ -1,4 +1,5 @@
 // A game in which each replay of the same ten seconds gains one throw, until a pigeon gets fed.
+import widgets/dialog
 import widgets/tabs
 import widgets/tooltips
 import ./contact_list { ContactList }
@@ -7,6 +8,8 @@ import ./game
 import ./rules/puzzles { Puzzle, goal }
 import ./stage { Stage }
 import ./transport { Timeline }
+
+claim before game.erase() { dialog.confirm returned true }
 
 view Page() {
   <main class="game dark">
@@ -31,6 +34,7 @@ view Page() {
       <Timeline/>
       <ContactList/>
     </tabs.Panel>
+    <dialog.ConfirmDialog/>
     <tooltips.Tooltips/>
   </main>
 }

@@ -1,5 +1,6 @@
 // The panel where the next throw is set, added and taken back.
 import icons { Icon }
+import widgets/dialog
 import ./colors { color_of }
 import ./game
 import ./rules/tape { Throw, full_strength, last_tick, least_strength, steepest_angle, time_text }
@@ -18,15 +19,38 @@ pub view Controls() {
       <button
         class="primary"
         disabled={game.tape.is_full()}
-        on.click={if event.click_count < 2 { game.add_throw() }}
+        on.click={if event.click_count < 2 { game.add_draft() }}
       >
         <Icon name={icons.plus}/>"Add throw"
       </button>
       <button disabled={game.loop_number == 0} on.click={game.take_back()}>
         <Icon name={icons.undo_2}/>"Take back"
       </button>
+      <button
+        class="icon"
+        aria-label="Erase the tape"
+        data-tip="Erase the tape"
+        disabled={game.loop_number == 0}
+        on.click={ask_to_erase()}
+      >
+        <Icon name={icons.eraser}/>
+      </button>
     </div>
   </section>
+}
+
+action ask_to_erase() {
+  skip if running
+
+  detail = "This removes {game.loop_number.with_noun("throw")}. The other courtyards keep theirs."
+  if await dialog.confirm(
+    "Erase this tape?",
+    detail: detail,
+    accept: "Erase",
+    is_destructive: true,
+  ) {
+    game.erase()
+  }
 }
 
 view Dials() {

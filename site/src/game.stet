@@ -1,16 +1,24 @@
 // The state of the game: which courtyard is showing, what's on its tape, and the throw that's being
 // aimed. A loop is never stored, so it can't get out of step with the tape.
+import storage
 import ./player
 import ./rules/aim { preview }
+import ./rules/progress { Progress }
 import ./rules/puzzles { Puzzle }
 import ./rules/recording { record }
-import ./rules/tape { Tape, Throw, ticks_per_second }
+import ./rules/tape { Throw, ticks_per_second }
 import ./rules/timeline
 
 const first_draft = Throw(30, 35, 40)
 
-pub var puzzle = Puzzle.pillar
-pub var tape = Tape()
+live saved = storage.slot("progress", Progress())
+
+// Each browser tab remembers its own courtyard.
+live last_visited = storage.slot("courtyard", "", area: :tab)
+
+pub live progress = @saved.value
+pub live puzzle = Puzzle.from_name(@last_visited.value) else Puzzle.pillar
+pub live tape = @progress.tape(@puzzle)
 
 // The next throw. It has no effect on the courtyard until it's added.
 pub var draft = first_draft
@@ -28,8 +36,7 @@ pub live next_ball = @loop_number + 1
 
 pub fn visit(chosen: Puzzle) {
   if chosen == @puzzle { return }
-  @puzzle = chosen
-  @tape = Tape()
+  @last_visited.set(chosen.name)
   @draft = first_draft
   player.rewind()
 }
@@ -41,8 +48,9 @@ pub fn set_draft(throw: Throw) {
   player.pause_at(throw.tick)
 }
 
-pub fn add_throw() {
-  if not @tape.add(@draft) { return }
+pub fn add_draft() {
+  (here, throw) = (@puzzle, @draft)
+  if not @saved.change(it => it.add(here, throw)) { return }
 
   // Two balls that left together would only hit each other.
   @draft = @draft.nudged(ticks: ticks_per_second)
@@ -51,6 +59,14 @@ pub fn add_throw() {
 
 // The throw becomes the draft again, so that a near miss only needs a nudge.
 pub fn take_back() {
-  @draft = @tape.remove_newest() else return
+  here = @puzzle
+  @draft = @saved.change(it => it.take_back(here)) else return
+  player.rewind()
+}
+
+pub fn erase() {
+  here = @puzzle
+  @saved.change(it => it.erase(here))
+  @draft = first_draft
   player.rewind()
 }

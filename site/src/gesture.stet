@@ -35,7 +35,7 @@ pub fn move(event: PointerEvent) {
 pub fn release(event: PointerEvent) {
   ended = drag_of(event) else return
   @drag = none
-  if ended.has_moved { game.add_throw() }
+  if ended.has_moved { game.add_draft() }
 }
 
 // Gives up the drag, and puts the dials back as they were.

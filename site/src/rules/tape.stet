@@ -1,4 +1,5 @@
 // The tape is the list of throws that the player has made. All else is worked out from it.
+import json { Json }
 
 pub const ticks_per_second = 60
 pub const loop_ticks = 10 * ticks_per_second
@@ -18,6 +19,7 @@ pub type Angle = Int where -steepest_angle <= it <= steepest_angle
 pub type Strength = Int where least_strength <= it <= full_strength
 
 pub data Throw { tick: Tick, angle: Angle, strength: Strength }
+pub Throw is Json
 
 pub fn Throw.new(tick: Tick, angle: Angle, strength: Strength) -> Throw {
   Throw { tick, angle, strength }
@@ -36,6 +38,8 @@ pub fn Throw.nudged(self, ticks: Int = 0, degrees: Int = 0, percent: Int = 0) ->
 // Other files can't write them, so a throw can only change by being the newest and being removed.
 pub type Tape { pub readonly throws: List<Throw> }
   claim @throws.size <= max_throws
+
+pub Tape is Json
 
 pub fn Tape.new() -> Tape {
   claim result.throws.is_empty()

@@ -1,0 +1,52 @@
+// What's kept between visits: each courtyard's tape, and the fewest throws that have fed its
+// pigeon.
+import json { Json }
+import ./puzzles { Puzzle }
+import ./recording { record }
+import ./tape { Tape, Throw }
+
+// Both maps go by a puzzle's name.
+pub type Progress { tapes: Map<Text, Tape> = Map(), fewest_throws: Map<Text, Int> = Map() }
+pub Progress is Json
+
+pub fn Progress.new() -> Progress { Progress {} }
+
+pub fn Progress.tape(self, puzzle: Puzzle) -> Tape { @tapes.get(puzzle.name) else Tape() }
+pub fn Progress.best(self, puzzle: Puzzle) -> Int? { @fewest_throws.get(puzzle.name) }
+
+// Returns false if that puzzle's tape is full.
+pub fn Progress.add(edit self, puzzle: Puzzle, throw: Throw) -> Bool {
+  claim result == not (old self).tape(puzzle).is_full()
+  claim if result {
+    @tape(puzzle).throws == (old self).tape(puzzle).throws + [throw]
+  }
+
+  claim every other: Puzzle {
+    (result and other == puzzle) or @tape(other) == (old self).tape(other)
+  }
+
+  var longer = @tape(puzzle)
+  if not longer.add(throw) { return false }
+  if record(puzzle.courtyard(), longer).fed_at() is not none {
+    count = longer.throws.size
+    @fewest_throws[puzzle.name] = min(count, @best(puzzle) else count)
+  }
+
+  @tapes[puzzle.name] = longer
+  true
+}
+
+pub fn Progress.take_back(edit self, puzzle: Puzzle) -> Throw? {
+  claim result == (old self).tape(puzzle).throws.last()
+  claim @tape(puzzle) == (old self).tape(puzzle).previous()
+  claim every other: Puzzle { other == puzzle or @tape(other) == (old self).tape(other) }
+
+  @tapes.get_or_insert(puzzle.name, Tape()).remove_newest()
+}
+
+pub fn Progress.erase(edit self, puzzle: Puzzle) {
+  claim @tape(puzzle).throws.is_empty()
+  claim every other: Puzzle { other == puzzle or @tape(other) == (old self).tape(other) }
+
+  @tapes[puzzle.name] = Tape()
+}
