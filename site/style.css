@@ -48,7 +48,8 @@ h2 { margin: 0; font-size: 1.15rem }
 .timeline { grid-area: timeline }
 .contacts { grid-area: contacts }
 
-.goal { margin: 0; padding: 8px 14px }
+.award { display: flex; color: var(--fed) }
+.award.star svg { color: var(--amber); fill: var(--amber) }
 
 @media (width < 980px) {
   .game { padding-inline: 8px }

@@ -1,11 +1,14 @@
 // A game in which each replay of the same ten seconds gains one throw, until a pigeon gets fed.
+import icons { Icon }
 import widgets/dialog
 import widgets/tabs
+import widgets/toasts
 import widgets/tooltips
 import ./contact_list { ContactList }
 import ./controls { Controls }
 import ./game
-import ./rules/puzzles { Puzzle, goal }
+import ./goal_bar { GoalBar }
+import ./rules/puzzles { Puzzle }
 import ./stage { Stage }
 import ./transport { Timeline }
 
@@ -22,12 +25,12 @@ view Page() {
         selected={game.puzzle}
         on.select={game.visit(value)}
       >
-        view label(puzzle) { {puzzle.title} }
+        view label(puzzle) { <PuzzleName puzzle={puzzle}/> }
       </tabs.Tabs>
     </header>
     <tabs.Panel id="courtyards" class="deck">
       <section class="screen">
-        <p class="goal">{goal(game.puzzle)}</p>
+        <GoalBar/>
         <Stage/>
       </section>
       <Controls/>
@@ -35,6 +38,19 @@ view Page() {
       <ContactList/>
     </tabs.Panel>
     <dialog.ConfirmDialog/>
+    <toasts.ToastList/>
     <tooltips.Tooltips/>
   </main>
+}
+
+view PuzzleName(puzzle: Puzzle) {
+  {puzzle.title}
+
+  best = game.progress.best(puzzle) else return
+
+  if best <= puzzle.par() {
+    <span class="award star" role="img" aria-label="solved in par"><Icon name={icons.star}/></span>
+  } else {
+    <span class="award" role="img" aria-label="solved"><Icon name={icons.check}/></span>
+  }
 }

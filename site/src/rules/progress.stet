@@ -14,6 +14,12 @@ pub fn Progress.new() -> Progress { Progress {} }
 pub fn Progress.tape(self, puzzle: Puzzle) -> Tape { @tapes.get(puzzle.name) else Tape() }
 pub fn Progress.best(self, puzzle: Puzzle) -> Int? { @fewest_throws.get(puzzle.name) }
 
+// Looks onward from `current`, and then goes round to any that were skipped.
+pub fn Progress.next_unsolved(self, current: Puzzle) -> Puzzle? {
+  unsolved = Puzzle.all.filter(puzzle => @best(puzzle) is none)
+  unsolved.first_where(puzzle => Int(puzzle) > Int(current)) else try unsolved.first()
+}
+
 // Returns false if that puzzle's tape is full.
 pub fn Progress.add(edit self, puzzle: Puzzle, throw: Throw) -> Bool {
   claim result == not (old self).tape(puzzle).is_full()

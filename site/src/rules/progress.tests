@@ -21,3 +21,10 @@ test "saving loses nothing of a throw" (puzzle: Puzzle, first: Throw, second: Th
   for throw in [first, second] { _ = progress.add(puzzle, throw) }
   expect json.decode<Progress>(json.encode(progress)).tape(puzzle).throws == [first, second]
 }
+
+test "the next courtyard is the next one that's unsolved" {
+  var progress = Progress()
+  _ = progress.add(:pillar, winner)
+  expect progress.next_unsolved(:bell) == Puzzle.wall
+  expect progress.next_unsolved(:hoist) == Puzzle.gate
+}

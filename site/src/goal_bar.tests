@@ -1,0 +1,57 @@
+import test_tabs { css, role, wait }
+import ./helpers { add_throw, dials, open_game, throws }
+
+with test_tabs
+
+test "the good news comes when the pigeon is seen to eat, and goes if a newcomer spoils it" {
+  tab = open_game()
+  add_throw(tab, 30, 12, 65)
+  wait(1s)
+  expect not tab.is_visible("Next courtyard")
+  wait(2s)
+  expect tab.texts(css(".goal")) == ["Fed at 2.27 s, with 1 throw. That's par."]
+  add_throw(tab, 0, 55, 35)
+  tab.type("Moment", "599")
+  expect not tab.is_visible("Next courtyard")
+
+  tab.click("Take back")
+  add_throw(tab, 599, 45, 10)
+  tab.type("Moment", "200")
+  expect tab.texts(css(".goal")) == ["Fed at 2.27 s, with 2 throws. It can be done in 1."]
+  tab.click("Next courtyard")
+  expect tab.is_visible("Par 2") and throws(tab).is_empty()
+}
+
+test "a courtyard that took more than par gets a tick and not a star" {
+  tab = open_game()
+  add_throw(tab, 599, 45, 10)
+  add_throw(tab, 30, 12, 65)
+  expect tab.count(role(:img, "solved")) == 1 and tab.count(role(:img, "solved in par")) == 0
+}
+
+test "a hint says how many throws are in the way, and then sets the dials" {
+  tab = open_game()
+  tab.click("Add throw")
+  tab.click("Hint")
+  expect tab.is_visible("Take back 1 throw, and then ask again.") and throws(tab).size == 1
+  tab.click("Take back")
+  tab.click("Hint")
+  expect dials(tab) == ["0.50 s", "12°", "65%"]
+}
+
+test "the hints lead through the whole game" {
+  set_time_limit(120s)
+  tab = open_game()
+  for index, par in [1, 2, 2, 2, 2, 3] {
+    if index > 0 { tab.click("Next courtyard") }
+    for _ in 0..par {
+      tab.click("Hint")
+      tab.click("Add throw")
+    }
+
+    tab.type("Moment", "599")
+    expect tab.count(role(:img, "solved in par")) == index + 1
+  }
+
+  expect tab.is_visible("Every courtyard is solved. Coo!")
+}
