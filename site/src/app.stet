@@ -8,6 +8,8 @@ import ./contact_list { ContactList }
 import ./controls { Controls }
 import ./game
 import ./goal_bar { GoalBar }
+import ./help { Help }
+import ./keys
 import ./rules/puzzles { Puzzle }
 import ./stage { Stage }
 import ./transport { Timeline }
@@ -15,7 +17,7 @@ import ./transport { Timeline }
 claim before game.erase() { dialog.confirm returned true }
 
 view Page() {
-  <main class="game dark">
+  <main class="game dark" on.keydown={keys.press(event)}>
     <header>
       <h1>"The Looping Courtyard Tape"</h1>
       <tabs.Tabs
@@ -27,6 +29,7 @@ view Page() {
       >
         view label(puzzle) { <PuzzleName puzzle={puzzle}/> }
       </tabs.Tabs>
+      <Help/>
     </header>
     <tabs.Panel id="courtyards" class="deck">
       <section class="screen">

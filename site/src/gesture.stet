@@ -13,6 +13,13 @@ data Drag { pointer: Int, start: Vector, has_moved: Bool = false, draft_before: 
 
 var drag: Drag? = none
 
+// A key or another finger may change the tape during a drag, which then mustn't add a throw too.
+task forget_stale_drag {
+  restart on game.puzzle, game.tape
+
+  @drag = none
+}
+
 pub fn press(event: PointerEvent) {
   if event.button != 0 or game.tape.is_full() { return }
   if @drag is some(drag) and drag.pointer != event.id { return }

@@ -70,3 +70,20 @@ test "the dots show the path that the ball would take" {
   tab.type("Angle", "60")
   expect color_at(tab, 92 + 119, 268 + 43.4) == "clear"
 }
+
+test "Escape gives up a drag" {
+  tab = open_game()
+  start_drag(tab)
+  tab.press("escape")
+  point(tab, 200, 20)
+  tab.pointer_up()
+  expect dials(tab) == ["0.50 s", "35°", "40%"] and throws(tab).is_empty()
+}
+
+test "a throw that's added by its key during a drag isn't added again" {
+  tab = open_game()
+  start_drag(tab)
+  tab.press("t")
+  tab.pointer_up()
+  expect throws(tab) == ["0.50 s · 37° · 50%"]
+}

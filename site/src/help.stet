@@ -1,0 +1,47 @@
+import icons { Icon }
+import widgets/dialog
+import widgets/shortcuts
+import ./keys
+
+pub view Help() {
+  var is_open = false
+
+  <button class="ghost small" on.click={@is_open = true}>
+    <Icon name={icons.book_open}/>"How to play"
+  </button>
+  if @is_open {
+    <dialog.Dialog class="help" aria-label="Feed the pigeon" on.close={@is_open = false}>
+      <h2>"Feed the pigeon"</h2>
+      <div class="parts">
+        <Instructions/>
+        <shortcuts.Sheet class="wide-only" commands={keys.commands}/>
+      </div>
+      <footer><button class="primary" on.click={@is_open = false}>"Close"</button></footer>
+    </dialog.Dialog>
+  }
+}
+
+view Instructions() {
+  <ol>
+    <li>
+      <b>"Choose a moment. "</b>
+      "Drag the next ball along the timeline, or pause the tape and aim at what you see."
+    </li>
+    <li>
+      <b>"Add a throw. "</b>
+      "Drag on the courtyard and let go, or set the dials. The dots lead to the ball's first contact."
+    </li>
+    <li>
+      <b>"Watch the loop. "</b>
+      "Every earlier throw happens again. Dashed ghosts show where things went in the last loop."
+    </li>
+    <li>
+      <b>"Read the timeline. "</b>
+      "A contact is ● repeated, ◆ new, or ✕ spoiled if it no longer happens. The flag is on the first that differs."
+    </li>
+    <li>
+      <b>"Missed? Take it back. "</b>
+      "The last loop returns exactly, and the throw is on the dials for you to nudge."
+    </li>
+  </ol>
+}

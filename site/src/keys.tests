@@ -1,0 +1,36 @@
+import test_tabs
+import ./helpers { dials, open_game, throws }
+
+with test_tabs
+
+test "a throw can be aimed, added and taken back from the keyboard" {
+  tab = open_game()
+  for key in ["w", "w", "s", "a", "a", "a", "d", "e", "e", "e", "e", "q", "t"] { tab.press(key) }
+  expect throws(tab) == ["0.55 s · 36° · 38%"]
+  tab.press("p")
+  expect tab.is_visible("Play")
+  tab.press("r")
+  expect tab.is_visible("Pause")
+  tab.press("z")
+  expect throws(tab).is_empty()
+}
+
+test "a held key goes on nudging, but adds only one throw" {
+  tab = open_game()
+  for key in ["w", "t"] {
+    tab.key_down(key)
+    tab.key_repeat(key)
+    tab.key_up(key)
+  }
+
+  expect throws(tab) == ["0.50 s · 37° · 40%"]
+}
+
+test "the keys do nothing while the help is open" {
+  tab = open_game()
+  tab.click("How to play")
+  expect tab.is_visible("Aim higher")
+  tab.press("w")
+  tab.click("Close")
+  expect dials(tab)[1] == "35°"
+}
