@@ -11,6 +11,7 @@ import ./goal_bar { GoalBar }
 import ./help { Help }
 import ./keys
 import ./rules/puzzles { Puzzle }
+import ./sound { SoundSwitch }
 import ./stage { Stage }
 import ./transport { Timeline }
 
@@ -29,7 +30,7 @@ view Page() {
       >
         view label(puzzle) { <PuzzleName puzzle={puzzle}/> }
       </tabs.Tabs>
-      <Help/>
+      <div class="row"><SoundSwitch/><Help/></div>
     </header>
     <tabs.Panel id="courtyards" class="deck">
       <section class="screen">
