@@ -26,7 +26,7 @@ p { margin: 0 }
   gap: 2px;
 }
 
-input { width: 100%; accent-color: var(--ball) }
+input { width: 100% }
 
 .reading { font-weight: 600; font-variant-numeric: tabular-nums; text-align: end }
 

@@ -56,10 +56,7 @@ view Onward() {
 
 fn give_hint() {
   match hint_for(game.puzzle, game.tape) {
-    some(:add(throw)) => {
-      game.set_draft(throw)
-      toasts.show("The dials are set. Add this throw.")
-    }
+    some(:add(throw)) => game.set_draft(throw)
     some(:take_back(count)) =>
       toasts.show("Take back {count.with_noun("throw")}, and then ask again.")
     none => {}

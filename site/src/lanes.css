@@ -1,5 +1,5 @@
 .lanes {
-  --names: 13.2em;
+  --names: 14em;
   position: relative;
   display: grid;
   gap: 2px;
@@ -15,7 +15,16 @@
   align-items: center;
 }
 
-.name { display: flex; gap: 8px; color: var(--muted-foreground); white-space: nowrap }
+.name {
+  z-index: 1;
+  display: flex;
+  justify-self: start;
+  gap: 8px;
+  background: var(--panel);
+  color: var(--muted-foreground);
+  white-space: nowrap;
+}
+
 .name b { color: var(--color) }
 
 .track {
@@ -63,7 +72,13 @@
   rotate: none;
 }
 
-.cue { --size: 20px; outline: 1.5px dashed var(--color); outline-offset: 1px; font-weight: 700 }
+.cue {
+  --size: 20px;
+  z-index: 1;
+  outline: 1.5px dashed var(--color);
+  outline-offset: 1px;
+  font-weight: 700;
+}
 
 .overlay { position: absolute; inset: 0 0 0 var(--names); pointer-events: none }
 .flag, .playhead { position: absolute; bottom: 0; width: 2px; margin-left: -1px }

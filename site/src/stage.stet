@@ -42,15 +42,12 @@ fn paint(brush: Brush) {
   if player.motion == :rewinding { return echoes.rewind_streaks(brush, player.tick) }
 
   echoes.ghosts(brush, game.last_loop.frames[player.tick], game.this_loop.frames[player.tick])
-  if game.departure is some(mark) { echoes.departure(brush, mark.contact, player.tick) }
-  paint_aim(brush)
-}
-
-fn paint_aim(brush: Brush) {
-  forecast = game.forecast else return
-  if player.motion == :paused and player.tick == game.draft.tick {
-    guides.full_aim(brush, game.next_ball, game.draft, forecast)
-  } else if game.loop_number == 0 {
-    guides.invitation(brush, forecast)
+  is_aiming = player.motion == :paused and player.tick == game.draft.tick
+  if is_aiming and game.forecast is some(forecast) {
+    guides.paths_ahead(brush, game.this_loop, player.tick)
+    return guides.full_aim(brush, game.next_ball, game.draft, forecast)
   }
+
+  if game.forecast is some(forecast) { guides.resting_aim(brush, game.next_ball, forecast) }
+  if game.departure is some(mark) { echoes.departure(brush, mark.contact, player.tick) }
 }

@@ -2,7 +2,9 @@
 import ../colors { color_of }
 import ../rules/aim { Preview, spot_for }
 import ../rules/body { ball_radius, hand }
-import ../rules/tape { Throw, time_text }
+import ../rules/courtyard { ground }
+import ../rules/recording { Recording }
+import ../rules/tape { Throw, loop_ticks, ticks_per_second, time_text }
 import ../rules/vector { Vector }
 import ./bodies
 import ./brush { Brush, ink }
@@ -19,17 +21,33 @@ pub fn full_aim(brush: Brush, number: Int, draft: Throw, preview: Preview) {
     brush.circle(end, ball_radius).stroke_dashed(ink, 1.5)
     brush.caption(
       "{contact.other.label()}, {time_text(contact.tick)}",
-      end - Vector(0, 40),
+      Vector(end.x, ground + 34),
       "#fffaf0",
     )
   }
 }
 
-// This shows while the tape is blank.
-pub fn invitation(brush: Brush, preview: Preview) {
+// Where everything that's in play is going in the next two seconds, for a throw to meet or avoid.
+pub fn paths_ahead(brush: Brush, recording: Recording, tick: Int) {
+  frames = recording.frames[tick..min(tick + 2 * ticks_per_second, loop_ticks)]
+  for body in frames[0].bodies {
+    points = frames.filter_map(frame => frame.body(body.thing)?.position)
+    brush.path(points.filter(point => (point - body.position).length() > body.radius()))
+      .stroke(color_of(body.thing), 1.5)
+  }
+}
+
+// While the tape plays, only the start of the path shows, so that it doesn't hide the action. A
+// blank tape has no action, and invites a throw instead.
+pub fn resting_aim(brush: Brush, number: Int, preview: Preview) {
+  if number == 1 { return invitation(brush, preview) }
+  dots(brush, preview.path[..min(preview.path.size, 11)], color_of(:ball(number)))
+}
+
+fn invitation(brush: Brush, preview: Preview) {
   dots(brush, preview.path, color_of(:ball(1)))
   brush.placed(hand, () => bodies.ball(brush, 1))
-  brush.caption("Drag to aim, and let go to throw", hand + Vector(150, -70), "#fffaf0")
+  brush.caption("Drag to aim, and let go to throw", hand + Vector(150, -84), "#fffaf0")
 }
 
 fn dots(brush: Brush, path: [Vector], color: Str) {

@@ -25,6 +25,10 @@ pub fn paint(brush: Brush, yard: Courtyard, world: World) {
 
 fn paint_gate(brush: Brush, gate: Gate, lift: Int) {
   top = gate.lintel() - 6
+
+  // The far side of the gateway has no outline, since balls pass in front of it.
+  brush.box(gate.x - 18, top, 36, ground - top).fill("#cf947a")
+  brush.box(gate.x - 4, top, 8, ground - top).fill("#b87f68")
   brush.box(gate.x - 7, top, 14, gate.foot(lift) - top, corner: 5).solid("#3f7480")
 
   var y = gate.foot(lift) - 12

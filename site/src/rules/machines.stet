@@ -35,16 +35,16 @@ pub data Bell { center: Vector }
 
 pub fn Bell.fixture(self) -> Fixture { Fixture { prop: :bell, shape: :disc(@center, 22.0) } }
 
-// A gate slides up into its arch, which stands on `sill` and is too tall to throw over.
-pub data Gate { x: F64, sill: F64 = ground, opening: F64 = 120.0, trigger: Trigger }
+// A gate slides up into its arch, which is too tall to throw over.
+pub data Gate { x: F64, opening: F64 = 120.0, trigger: Trigger }
 
 // A gate takes this long to open or to close.
 pub const gate_ticks = 20
 
 // `lift` goes from 0 when it's shut to `gate_ticks` when it's open.
-pub fn Gate.foot(self, lift: Int) -> F64 { @sill - @opening * F64(lift) / F64(gate_ticks) }
+pub fn Gate.foot(self, lift: Int) -> F64 { ground - @opening * F64(lift) / F64(gate_ticks) }
 
-pub fn Gate.lintel(self) -> F64 { @sill - @opening }
+pub fn Gate.lintel(self) -> F64 { ground - @opening }
 
 pub fn Gate.fixtures(self, lift: Int) -> List<Fixture> {
   radius = 6.0
