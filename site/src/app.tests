@@ -6,6 +6,9 @@ with test_tabs
 test "the page fits a phone" {
   tab = open_game()
   tab.resize(360, 740)
+  add_throw(tab, 30, 12, 65)
+  add_throw(tab, 255, 0, 20)
+  tab.type("Moment", "599")
   expect not tab.overflows_horizontally(css("html"))
 }
 
@@ -49,4 +52,9 @@ test "the first departure is ringed where it happens" {
   add_throw(tab, 300, 0, 20)
   tab.click(css(".departure button"))
   expect color_at(tab, 221 + 26, 481) == "#ffc65c"
+}
+
+test "the page survives being used at random" {
+  set_time_limit(120s)
+  open_game().run_random_steps(30)
 }

@@ -65,3 +65,12 @@ test "the roll rides the hoist down and up without a bump" {
   expect recording.frames[300].bodies[0].position.y.is_near(385.0, 1.0)
   expect recording.frames[599].bodies[0].position.y.is_near(85.0, 1.0)
 }
+
+test "a ball that bumps the outside of the basket doesn't land in it" {
+  yard = Courtyard { ..bare_yard, basket: Basket { bottom: Vector(290, ground - 8) } }
+  for strength in 10..=100 {
+    for contact in record(yard, tape_of([Throw(0, -45, strength)])).contacts {
+      if contact.other == :prop(:basket) { expect (contact.x - 290).abs() < 24 }
+    }
+  }
+}

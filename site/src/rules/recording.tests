@@ -1,4 +1,4 @@
-import ./body { hand }
+import ./body { Body, hand }
 import ./contact { Thing }
 import ./courtyard { ground, width }
 import ./fixture { Fixture }
@@ -102,4 +102,35 @@ test "a ball that stops at the pigeon's feet startles it once, and doesn't feed 
   expect story(recording, :prop(:pigeon)) == ["Ball 1 startles the pigeon"]
   expect recording.frames.count(frame => frame.pigeon is :startled(_)) == 50
   expect recording.fed_at() is none
+}
+
+fn is_in_open_air(body: Body, yard: Courtyard, world: World) -> Bool {
+  var shapes = yard.fixtures(F64(world.tick), world.gate_lift).map(fixture => fixture.shape)
+  if yard.fountain is some(fountain) { shapes.push(fountain.jet()) }
+  for other in world.bodies {
+    if other.thing != body.thing { shapes.push(other.outline()) }
+  }
+
+  shapes.all(shape => body.gap_from(shape).distance > 1.0)
+}
+
+test "nothing is knocked out of free flight without a contact to show for it" (
+  puzzle: Puzzle,
+  throws: List<Throw>,
+) {
+  yard = puzzle.courtyard()
+  recording = record(yard, tape_of(throws))
+  for tick in 0..599 {
+    for body in recording.frames[tick].bodies {
+      next = recording.frames[tick + 1].body(body.thing) else continue
+      kick = next.velocity - body.velocity - Vector(0, 700.0 / 60.0)
+      if kick.length() < 0.001 or not is_in_open_air(body, yard, recording.frames[tick]) {
+        continue
+      }
+
+      expect recording.contacts.any(
+        contact => contact.tick == tick and contact.involves(body.thing)
+      )
+    }
+  }
 }

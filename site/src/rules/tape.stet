@@ -70,6 +70,8 @@ pub fn Tape.remove_newest(edit self) -> Throw? {
 
 // The tape of the loop before this one. A blank tape follows itself.
 pub fn Tape.previous(self) -> Tape {
+  claim result.throws == @throws[..max(@throws.size - 1, 0)]
+
   var earlier = self
   _ = earlier.remove_newest()
   earlier
