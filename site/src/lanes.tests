@@ -5,10 +5,10 @@ with test_tabs
 
 const ruler = css(".ruler .track")
 
-// The tick that an element's middle stands at, going by the ruler.
-fn tick_under(tab: BrowserTab, target: Str) -> F64 {
+// The tick that an element stands at, going by the ruler. `share` says how far across it to look.
+fn tick_under(tab: BrowserTab, target: Str, share: F64 = 0.5) -> F64 {
   (scale, box) = (tab.bounding_box(ruler), tab.bounding_box(target))
-  ((box.x + box.width / 2 - scale.x) / scale.width * 600).round()
+  ((box.x + box.width * share - scale.x) / scale.width * 600).round()
 }
 
 fn departure(tab: BrowserTab) -> Text { tab.texts(css(".departure"))[0] }
@@ -89,4 +89,18 @@ test "the tape stays where it's paused, and plays on from there" {
   tab.click("Pause")
   wait(1s)
   expect counter(tab).starts_with("3.")
+}
+
+test "each lane has its own ball's launch and contacts, and the next ball waits at its moment" {
+  tab = open_game()
+  add_throw(tab, 30, 12, 65)
+  add_throw(tab, 540, 0, 20)
+  tab.type("Moment", "100")
+  tab.click(ruler)
+  expect tick_under(tab, css("[aria-label='Ball 1'] .flight"), share: 0.0) == 30.0
+  expect tick_under(tab, css("[aria-label='Ball 2'] .flight"), share: 0.0) == 540.0
+  expect tick_under(tab, css(".cue")) == 100.0
+  expect tab.count(css("[aria-label='Roll'] .mark-repeated")) == 4
+  expect tab.count(css("[aria-label='Ball 1'] .mark-repeated")) == 6
+  expect tick_under(tab, css("[aria-label='Ball 2'] .mark-added")) == 585.0
 }
