@@ -23,16 +23,32 @@ pub fn marks(previous: [Contact], current: [Contact]) -> List<Mark> {
 
   claim every mark in result { current.has(mark.contact) == (mark.change != :spoiled) }
   claim every mark in result { previous.has(mark.contact) == (mark.change != :added) }
+
+  // No contact is marked more often than it happened, even if both loops have it.
+  claim every contact: Contact {
+    result.count(mark => mark.contact == contact)
+      == times(contact, if current.has(contact) { current } else { previous })
+  }
+
   claim every later in 0..result.size {
     every earlier in 0..later { result[earlier].contact.tick <= result[later].contact.tick }
   }
 
   var found = List<Mark>()
-  for contact in current {
+  for at, contact in current {
+    invariant every counted: Contact {
+      found.count(mark => mark.contact == counted) == times(counted, current[..at])
+    }
+
     found.push(Mark { contact, change: if previous.has(contact) { :repeated } else { :added } })
   }
 
-  for contact in previous {
+  for at, contact in previous {
+    invariant every counted: Contact {
+      found.count(mark => mark.contact == counted)
+        == times(counted, if current.has(counted) { current } else { previous[..at] })
+    }
+
     if not current.has(contact) { found.push(Mark { contact, change: :spoiled }) }
   }
 
@@ -62,4 +78,8 @@ pub fn first_departure(previous: [Contact], current: [Contact]) -> Mark? {
 spec fn agree_before(tick: Int, previous: [Contact], current: [Contact]) -> Bool {
   (every contact in current { contact.tick >= tick or previous.has(contact) })
     and (every contact in previous { contact.tick >= tick or current.has(contact) })
+}
+
+spec fn times(contact: Contact, contacts: [Contact]) -> Int {
+  contacts.count(other => other == contact)
 }
