@@ -34,10 +34,19 @@ pub fn marks(previous: [Contact], current: [Contact]) -> List<Mark> {
     every earlier in 0..later { result[earlier].contact.tick <= result[later].contact.tick }
   }
 
+  // Putting them in order doesn't change which of a tick's differences comes first.
+  claim every tick: Int {
+    first_change(tick, result)?.contact == first_difference(tick, previous, current)
+  }
+
   var found = List<Mark>()
   for at, contact in current {
     invariant every counted: Contact {
       found.count(mark => mark.contact == counted) == times(counted, current[..at])
+    }
+
+    invariant every tick: Int {
+      first_change(tick, found)?.contact == first_missing(tick, current[..at], previous)
     }
 
     found.push(Mark { contact, change: if previous.has(contact) { :repeated } else { :added } })
@@ -47,6 +56,12 @@ pub fn marks(previous: [Contact], current: [Contact]) -> List<Mark> {
     invariant every counted: Contact {
       found.count(mark => mark.contact == counted)
         == times(counted, if current.has(counted) { current } else { previous[..at] })
+    }
+
+    invariant every tick: Int {
+      new = first_missing(tick, current, previous)
+      first_change(tick, found)?.contact
+        == if new is none { first_missing(tick, previous[..at], current) } else { new }
     }
 
     if not current.has(contact) { found.push(Mark { contact, change: :spoiled }) }
@@ -72,6 +87,11 @@ pub fn first_departure(previous: [Contact], current: [Contact]) -> Mark? {
   // No difference hides before the marker.
   claim if result is some(mark) { agree_before(mark.contact.tick, previous, current) }
 
+  // If several differ in its tick, this says which.
+  claim if result is some(mark) {
+    mark.contact == first_difference(mark.contact.tick, previous, current)
+  }
+
   marks(previous, current).first_where(mark => mark.change != :repeated)
 }
 
@@ -82,4 +102,18 @@ spec fn agree_before(tick: Int, previous: [Contact], current: [Contact]) -> Bool
 
 spec fn times(contact: Contact, contacts: [Contact]) -> Int {
   contacts.count(other => other == contact)
+}
+
+// A tick's first difference is its first new contact, or if it has none, its first spoiled one.
+spec fn first_difference(tick: Int, previous: [Contact], current: [Contact]) -> Contact? {
+  new = first_missing(tick, current, previous)
+  if new is none { first_missing(tick, previous, current) } else { new }
+}
+
+spec fn first_missing(tick: Int, contacts: [Contact], others: [Contact]) -> Contact? {
+  contacts.first_where(contact => contact.tick == tick and not others.has(contact))
+}
+
+spec fn first_change(tick: Int, listed: [Mark]) -> Mark? {
+  listed.first_where(mark => mark.contact.tick == tick and mark.change != :repeated)
 }

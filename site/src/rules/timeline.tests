@@ -24,6 +24,11 @@ test "in a tie, the newcomer's contact is marked and not the one that it spoiled
   expect first_departure([bounce(5)], [bounce(5, ball: 2)]) == added(bounce(5, ball: 2))
 }
 
+test "of two new contacts in one tick, the one that happened first is marked" {
+  (cause, effect) = (bounce(5, ball: 2), bounce(5, x: 1))
+  expect first_departure([bounce(5)], [bounce(5), cause, effect]) == added(cause)
+}
+
 test "the earliest difference is found in lists that aren't in order" {
   expect first_departure([bounce(50), bounce(7)], [bounce(90), bounce(50)]) == spoiled(bounce(7))
 }
