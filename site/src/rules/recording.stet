@@ -2,22 +2,38 @@
 import ./contact { Contact }
 import ./courtyard { Courtyard }
 import ./tape { Tape, Throw, loop_ticks }
-import ./world { World }
+import ./world { World, copies_of_ball }
 
 // `frames[tick]` is the courtyard as that tick begins.
 pub data Recording { frames: List<World>, contacts: List<Contact> }
 
 pub fn record(yard: Courtyard, tape: Tape) -> Recording {
   claim result.frames.size == loop_ticks
+  claim every tick, frame in result.frames { frame.tick == tick }
+  claim every tick in 1..loop_ticks {
+    identical(result.frames[tick], result.frames[tick - 1].one_tick_on(yard, tape))
+  }
+
+  claim every frame in result.frames { has_just_the_thrown_balls(frame, tape) }
 
   var world = World(yard)
   var frames = List<World>(), contacts = List<Contact>()
   for _ in 0..loop_ticks {
+    invariant has_just_the_thrown_balls(world, tape)
+
     frames.push(world)
     contacts.append(world.advance(yard, tape))
   }
 
   Recording { frames, contacts }
+}
+
+// No ball is early, late, doubled or lost, and there's none that nobody threw.
+spec fn has_just_the_thrown_balls(frame: World, tape: Tape) -> Bool {
+  every number: Int {
+    is_thrown = tape.throws.get(number - 1) is some(throw) and throw.tick < frame.tick
+    copies_of_ball(number, frame.bodies) == if is_thrown { 1 } else { 0 }
+  }
 }
 
 // The tick at which the pigeon gets the roll, if it does.

@@ -1,12 +1,12 @@
 // The courtyard at one tick, and how it gets to the next. Nothing here reads a clock or draws a
 // random number, so the same throws always make the same ten seconds.
-import ./body { Body }
+import ./body { Body, hand }
 import ./contact { Contact, Thing }
 import ./courtyard { Courtyard }
 import ./fixture { Fixture, Shape }
 import ./machines { Trigger, bell_ticks, gate_ticks, jet_velocity }
 import ./pigeon { Pigeon }
-import ./tape { Tape, ticks_per_second }
+import ./tape { Tape, Throw, ticks_per_second }
 import ./touches { Touches }
 
 // With steps this short, even the fastest ball can't skip through anything.
@@ -44,8 +44,59 @@ pub fn World.is_on(self, trigger: Trigger) -> Bool {
 
 // Plays one tick, and returns the contacts that began in it.
 pub fn World.advance(edit self, yard: Courtyard, tape: Tape) -> List<Contact> {
+  claim identical(self, (old self).one_tick_on(yard, tape))
+
+  @launch(tape)
+  @move(yard)
+}
+
+// A tick launches the balls that are due, and all the rest is physics, which can't see the tape.
+pub spec fn World.one_tick_on(self, yard: Courtyard, tape: Tape) -> World {
+  var world = self
+  world.launch(tape)
+  _ = world.move(yard)
+  world
+}
+
+// How many of the bodies are the ball with this number.
+pub spec fn copies_of_ball(number: Int, bodies: [Body]) -> Int {
+  bodies.count(body => body.thing is :ball(found) and found == number)
+}
+
+fn World.launch(edit self, tape: Tape) {
+  // Each throw that's due adds its ball once, and no other does.
+  claim every number: Int {
+    is_due = tape.throws.get(number - 1)?.tick == @tick
+    copies_of_ball(number, @bodies)
+      == copies_of_ball(number, old @bodies) + (if is_due { 1 } else { 0 })
+  }
+
+  claim every body in @bodies[old @bodies.size..] { is_as_thrown(body, tape) }
+
+  // Nothing else changes.
+  claim identical(@bodies[..old @bodies.size], old @bodies[..])
+  claim identical(self, World { ..old self, bodies: @bodies })
+
   for index, throw in tape.throws {
     if throw.tick == @tick { @bodies.push(Body.thrown(index + 1, throw)) }
+  }
+}
+
+// It's a ball that's leaving the hand at its own throw's angle, and at 8.5 units a second for each
+// percent of its strength.
+spec fn is_as_thrown(body: Body, tape: Tape) -> Bool {
+  :ball(number) = body.thing else return false
+  throw = tape.throws.get(number - 1) else return false
+  (angle, speed) = (F64(throw.angle).to_radians(), F64(throw.strength) * 8.5)
+  identical(body.position, hand)
+    and identical(body.velocity.x, angle.cos() * speed)
+    and identical(body.velocity.y, -angle.sin() * speed)
+}
+
+fn World.move(edit self, yard: Courtyard) -> List<Contact> {
+  claim @tick == old @tick + 1
+  claim every number: Int {
+    copies_of_ball(number, @bodies) == copies_of_ball(number, old @bodies)
   }
 
   @pigeon = @pigeon.at(@tick)
