@@ -16,13 +16,32 @@ pub fn record(yard: Courtyard, tape: Tape) -> Recording {
 
   claim every frame in result.frames { has_just_the_thrown_balls(frame, tape) }
 
+  // It has just the contacts that each tick found, in the same order and under that tick.
+  claim every contact in result.contacts { 0 <= contact.tick < loop_ticks }
+  claim every tick, frame in result.frames {
+    contacts_at(tick, result.contacts) == frame.one_tick_on(yard, tape).latest_contacts()
+  }
+
   var world = World(yard)
   var frames = List<World>(), contacts = List<Contact>()
-  for _ in 0..loop_ticks {
+  for now in 0..loop_ticks {
+    invariant frames.size == now and world.tick == now
     invariant has_just_the_thrown_balls(world, tape)
+    invariant every frame in frames { has_just_the_thrown_balls(frame, tape) }
+    invariant now == 0 or identical(world, frames[now - 1].one_tick_on(yard, tape))
+    invariant every tick in 1..now {
+      identical(frames[tick], frames[tick - 1].one_tick_on(yard, tape))
+    }
+
+    invariant every contact in contacts { 0 <= contact.tick < now }
+    invariant every tick, frame in frames {
+      contacts_at(tick, contacts) == frame.one_tick_on(yard, tape).latest_contacts()
+    }
 
     frames.push(world)
-    contacts.append(world.advance(yard, tape))
+    found = world.advance(yard, tape)
+    proof ticks_stay_apart(contacts, found, now)
+    contacts.append(found)
   }
 
   Recording { frames, contacts }
@@ -33,6 +52,20 @@ spec fn has_just_the_thrown_balls(frame: World, tape: Tape) -> Bool {
   every number: Int {
     is_thrown = tape.throws.get(number - 1) is some(throw) and throw.tick < frame.tick
     copies_of_ball(number, frame.bodies) == if is_thrown { 1 } else { 0 }
+  }
+}
+
+spec fn contacts_at(tick: Int, contacts: [Contact]) -> [Contact] {
+  contacts.filter(contact => contact.tick == tick)
+}
+
+proof fn ticks_stay_apart(earlier: [Contact], latest: [Contact], now: Int) {
+  require every contact in earlier { contact.tick < now }
+  require every contact in latest { contact.tick == now }
+
+  claim every tick: Int {
+    contacts_at(tick, earlier + latest)
+      == if tick == now { latest } else { contacts_at(tick, earlier) }
   }
 }
 

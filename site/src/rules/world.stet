@@ -45,6 +45,7 @@ pub fn World.is_on(self, trigger: Trigger) -> Bool {
 // Plays one tick, and returns the contacts that began in it.
 pub fn World.advance(edit self, yard: Courtyard, tape: Tape) -> List<Contact> {
   claim identical(self, (old self).one_tick_on(yard, tape))
+  claim result == @latest_contacts()
 
   @launch(tape)
   @move(yard)
@@ -52,11 +53,16 @@ pub fn World.advance(edit self, yard: Courtyard, tape: Tape) -> List<Contact> {
 
 // A tick launches the balls that are due, and all the rest is physics, which can't see the tape.
 pub spec fn World.one_tick_on(self, yard: Courtyard, tape: Tape) -> World {
+  opaque
+
   var world = self
   world.launch(tape)
   _ = world.move(yard)
   world
 }
+
+// The contacts that began in the tick that has just been played.
+pub spec fn World.latest_contacts(self) -> [Contact] { @touches.contacts }
 
 // How many of the bodies are the ball with this number.
 pub spec fn copies_of_ball(number: Int, bodies: [Body]) -> Int {
@@ -95,6 +101,7 @@ spec fn is_as_thrown(body: Body, tape: Tape) -> Bool {
 
 fn World.move(edit self, yard: Courtyard) -> List<Contact> {
   claim @tick == old @tick + 1
+  claim every contact in result { contact.tick == old @tick }
   claim every number: Int {
     copies_of_ball(number, @bodies) == copies_of_ball(number, old @bodies)
   }
