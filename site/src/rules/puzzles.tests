@@ -12,6 +12,13 @@ test "each solution feeds the pigeon, and needs all of its throws" {
   }
 }
 
+test "a solution works just the same whichever balls are thrown for it" {
+  puzzle = each(Puzzle.all)
+  too_late = List.filled(each(1..9 - puzzle.par()), Throw(599, 0, 10))
+  expect record(puzzle.courtyard(), tape_of(too_late + puzzle.solution())).fed_at()
+    == record(puzzle.courtyard(), tape_of(puzzle.solution())).fed_at()
+}
+
 test "nothing touches anything until a ball is thrown" {
   expect record(each(Puzzle.all).courtyard(), tape_of([])).contacts == []
 }
