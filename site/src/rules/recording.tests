@@ -2,7 +2,8 @@ import ./body { Body, hand }
 import ./contact { Thing }
 import ./courtyard { ground, width }
 import ./fixture { Fixture }
-import ./helpers { story, tape_of }
+import ./helpers { busy_tape, story, tape_of }
+import ./machines { Trigger }
 import ./puzzles { Puzzle }
 import ./timeline { first_departure }
 import ./vector { Vector }
@@ -56,11 +57,7 @@ test "every ball leaves the hand at its own tick, angle and strength" (
   }
 }
 
-test "nothing moves differently until the marked contact, which is the newcomer's" (
-  puzzle: Puzzle,
-  throws: List<Throw>,
-) {
-  tape = tape_of(throws)
+fn expect_same_until_flag(puzzle: Puzzle, tape: Tape) {
   newcomer = Thing.ball(tape.throws.size)
   (before, after) = (record(puzzle.courtyard(), tape.previous()), record(puzzle.courtyard(), tape))
   departure = first_departure(before.contacts, after.contacts)
@@ -69,8 +66,31 @@ test "nothing moves differently until the marked contact, which is the newcomer'
   }
 
   for tick in 0..=(departure?.contact.tick else 599) {
-    expect after.frames[tick].bodies.filter(body => body.thing != newcomer)
-      == before.frames[tick].bodies
+    (then, now) = (before.frames[tick], after.frames[tick])
+    expect now.bodies.filter(body => body.thing != newcomer) == then.bodies
+    expect now.pigeon == then.pigeon
+    expect now.gate_lift == then.gate_lift
+    expect now.bell_ticks_left == then.bell_ticks_left
+    expect Trigger.all.all(trigger => now.is_on(trigger) == then.is_on(trigger))
+  }
+}
+
+test "nothing differs until the marked contact, which is the newcomer's" (
+  puzzle: Puzzle,
+  throws: List<Throw>,
+) {
+  expect_same_until_flag(puzzle, tape_of(throws))
+}
+
+test "nothing differs until the marked contact on a busy tape" (puzzle: Puzzle, seed: Int) {
+  expect_same_until_flag(puzzle, busy_tape(puzzle, seed))
+}
+
+// A steep throw touches nothing for over two seconds, so between them these cover the whole loop.
+test "a newcomer in the air disturbs no gate, bell or pigeon that's at work" {
+  puzzle = each(Puzzle.all)
+  for tick in 0..600 by 60 {
+    expect_same_until_flag(puzzle, tape_of(puzzle.solution() + [Throw(tick, 85, 100)]))
   }
 }
 
