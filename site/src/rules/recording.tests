@@ -124,14 +124,16 @@ test "a ball that stops at the pigeon's feet startles it once, and doesn't feed 
   expect recording.fed_at() is none
 }
 
-fn is_in_open_air(body: Body, yard: Courtyard, world: World) -> Bool {
-  var shapes = yard.fixtures(F64(world.tick), world.gate_lift).map(fixture => fixture.shape)
-  if yard.fountain is some(fountain) { shapes.push(fountain.jet()) }
+// The things that a body may be touching already, apart from the pigeon.
+fn neighbors(body: Body, yard: Courtyard, world: World) -> List<Thing> {
+  var things = yard.fixtures(F64(world.tick), world.gate_lift)
+    .map(fixture => (Thing.prop(fixture.prop), fixture.shape))
+  if yard.fountain is some(fountain) { things.push((:prop(:fountain), fountain.jet())) }
   for other in world.bodies {
-    if other.thing != body.thing { shapes.push(other.outline()) }
+    if other.thing != body.thing { things.push((other.thing, other.outline())) }
   }
 
-  shapes.all(shape => body.gap_from(shape).distance > 1.0)
+  things.filter(((_, shape)) => body.gap_from(shape).distance <= 1.0).map(((thing, _)) => thing)
 }
 
 test "nothing is knocked out of free flight without a contact to show for it" (
@@ -144,12 +146,34 @@ test "nothing is knocked out of free flight without a contact to show for it" (
     for body in recording.frames[tick].bodies {
       next = recording.frames[tick + 1].body(body.thing) else continue
       kick = next.velocity - body.velocity - Vector(0, 700.0 / 60.0)
-      if kick.length() < 0.001 or not is_in_open_air(body, yard, recording.frames[tick]) {
+      if kick.length() < 0.001 or not neighbors(body, yard, recording.frames[tick]).is_empty() {
         continue
       }
 
       expect recording.contacts.any(
         contact => contact.tick == tick and contact.involves(body.thing)
+      )
+    }
+  }
+}
+
+test "nothing that's rolling on the cobbles is jolted without a contact to show for it" (
+  puzzle: Puzzle,
+  seed: Int,
+) {
+  yard = puzzle.courtyard()
+  recording = record(yard, busy_tape(puzzle, seed))
+  for tick in 0..599 {
+    for body in recording.frames[tick].bodies {
+      next = recording.frames[tick + 1].body(body.thing) else continue
+
+      // Drag takes less than a hundredth of its speed in a tick.
+      if next.velocity.x.is_near(body.velocity.x, body.velocity.x.abs() / 100) { continue }
+      if neighbors(body, yard, recording.frames[tick]) != [:prop(:cobbles)] { continue }
+      expect recording.contacts.any(
+        contact => contact.tick == tick
+          and contact.involves(body.thing)
+          and contact.other != :prop(:cobbles)
       )
     }
   }
