@@ -1,5 +1,6 @@
 import test_tabs { css }
-import ./helpers { add_throw, counter, open_game }
+import ./helpers { add_throw, counter, full_tape, marks_of, open_game, open_game_with }
+import ./rules/tape { time_text }
 
 with test_tabs
 
@@ -34,4 +35,11 @@ test "the list counts what a newcomer changed, and picks out the first change" {
   add_throw(tab, 540, 0, 20)
   expect tab.texts(css(".tally")) == ["● 9 repeated", "◆ 1 new", "✕ 0 spoiled"]
   expect tab.texts(css("tr:has(.first-departure)")) == ["9.75 s Ball 2 hits the cobbles new"]
+}
+
+test "on a full tape, the list has every contact of both loops" {
+  tab = open_game_with(full_tape)
+  expect tab.texts(css("tbody tr:has(button)")) == marks_of(full_tape)
+    .map(mark => "{time_text(mark.contact.tick)} {mark.contact.description()} {mark.change.label}")
+  expect tab.texts(css("tr:has(.first-departure)")) == ["6.83 s Ball 8 hits ball 1 new"]
 }

@@ -1,4 +1,10 @@
+import json
 import test_tabs { BrowserTab, css, open_blank_tab, role, wait }
+import ./rules/helpers { tape_of }
+import ./rules/puzzles { Puzzle }
+import ./rules/recording { Recording, record }
+import ./rules/tape { Throw }
+import ./rules/timeline { Mark, marks }
 
 pub const picture = css("#courtyard")
 
@@ -32,3 +38,28 @@ pub fn add_throw(tab: BrowserTab, tick: Int, angle: Int, strength: Int) {
 pub fn dials(tab: BrowserTab) -> List<Text> { tab.texts(css(".reading")) }
 pub fn throws(tab: BrowserTab) -> List<Text> { tab.texts(css(".throw")) }
 pub fn counter(tab: BrowserTab) -> Text { tab.texts(role(:timer))[0] }
+
+// In the first courtyard every one of these balls makes contacts, and the last spoils a win.
+pub const full_tape: List<Throw> = [
+  Throw(400, 12, 65),
+  Throw(440, 0, 20),
+  Throw(455, -30, 60),
+  Throw(480, -80, 10),
+  Throw(500, 10, 90),
+  Throw(520, -10, 50),
+  Throw(545, 0, 30),
+  Throw(370, 55, 35),
+]
+
+pub fn open_game_with(made: [Throw]) -> BrowserTab {
+  tab = open_game()
+  tab.store(:local, "progress", `{"tapes":{"pillar":` + json.encode(tape_of(made)) + "}}")
+  tab
+}
+
+// These two give what the rules work out, which is what the page has to show.
+pub fn loop_of(made: [Throw]) -> Recording { record(Puzzle.pillar.courtyard(), tape_of(made)) }
+
+pub fn marks_of(made: [Throw]) -> List<Mark> {
+  marks(loop_of(made[..made.size - 1]).contacts, loop_of(made).contacts)
+}

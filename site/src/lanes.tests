@@ -1,5 +1,9 @@
 import test_tabs { BrowserTab, css, role, wait }
-import ./helpers { add_throw, counter, dials, open_game, throws }
+import ./helpers {
+  add_throw, counter, dials, full_tape, marks_of, open_game, open_game_with, throws,
+}
+import ./rules/contact { Thing }
+import ./rules/tape { time_text }
 
 with test_tabs
 
@@ -103,4 +107,40 @@ test "each lane has its own ball's launch and contacts, and the next ball waits 
   expect tab.count(css("[aria-label='Roll'] .mark-repeated")) == 4
   expect tab.count(css("[aria-label='Ball 1'] .mark-repeated")) == 6
   expect tick_under(tab, css("[aria-label='Ball 2'] .mark-added")) == 585.0
+}
+
+test "on a full tape, every lane has just its own contacts, each at its tick" {
+  set_time_limit(120s)
+  tab = open_game_with(full_tape)
+  all_marks = marks_of(full_tape)
+  for number in 0..=8 {
+    (thing, name) = if number == 0 {
+      (Thing.roll, "Roll")
+    } else {
+      (Thing.ball(number), "Ball {number}")
+    }
+
+    own = all_marks.filter(mark => mark.contact.mover == thing or mark.contact.other == thing)
+    lane = "[aria-label='{name}']"
+    expect own.size > 0 and tab.count(css("{lane} .mark")) == own.size
+    for index, mark in own {
+      shown = css("{lane} .mark-{mark.change.name}:nth-last-child({own.size - index})")
+      expect tick_under(tab, shown) == F64(mark.contact.tick)
+      expect tab.name_of(shown)
+        == "{time_text(mark.contact.tick)}: {mark.contact.description()} ({mark.change.label})"
+    }
+  }
+}
+
+test "on a full tape, every launch is at its tick, and the flag is on the eighth ball's contact" {
+  tab = open_game_with(full_tape)
+  expect throws(tab) == full_tape.map(throw => throw.summary())
+  for index, throw in full_tape {
+    expect tick_under(tab, css("[aria-label='Ball {index + 1}'] .flight"), share: 0.0)
+      == F64(throw.tick)
+  }
+
+  expect departure(tab) == "First departs from loop 7 at 6.83 s: Ball 8 hits ball 1"
+  expect tab.texts(css(".flag")) == ["Ball 8 hits ball 1"]
+  expect tick_under(tab, css(".flag")) == 410.0
 }
