@@ -1,5 +1,6 @@
-import test_tabs { css }
-import ./helpers { add_throw, open_game, throws }
+import test_tabs { BrowserTab, css }
+import ./colors { color_of }
+import ./helpers { add_throw, color_at, full_tape, loop_of, open_game, open_game_with, throws }
 
 with test_tabs
 
@@ -52,4 +53,63 @@ test "the game can be played when nothing can be saved" {
   tab.click("Add throw")
   tab.click("Add throw")
   expect throws(tab).size == 2
+}
+
+fn pause_halfway(tab: BrowserTab) { tab.click(css(".ruler .track")) }
+
+fn timeline_and_list(tab: BrowserTab) -> Text {
+  pause_halfway(tab)
+  tab.screen().cut_text("Loop ").1 else panic("the timeline has no heading")
+}
+
+test "each throw that's taken back restores the timeline and the list, from a full tape down" {
+  set_time_limit(120s)
+  tab = open_game()
+  var shown = List<Text>()
+  for throw in full_tape {
+    shown.push(timeline_and_list(tab))
+    add_throw(tab, throw.tick, throw.angle, throw.strength)
+  }
+
+  tab.reload()
+  for before in reverse shown {
+    expect timeline_and_list(tab) != before
+    tab.click("Take back")
+    expect timeline_and_list(tab) == before
+  }
+}
+
+// A ball's number is painted in its middle and turns with it, so this looks to one side of that.
+fn expect_balls_painted(tab: BrowserTab, made: [Throw]) {
+  pause_halfway(tab)
+  balls = loop_of(made).frames[300].bodies.filter(body => body.thing != :roll)
+  expect Set.of(balls.map(ball => "{color_of(ball.thing)}")).size == made.size
+  for ball in balls {
+    (x, y) = (ball.position.x + 6.5 * ball.turn.cos(), ball.position.y + 6.5 * ball.turn.sin())
+    expect color_at(tab, x, y) == color_of(ball.thing)
+  }
+}
+
+test "every ball is painted in its place, and goes back to its old one when a throw is taken back" {
+  // The last ball knocks the first. Halfway through the loop, no ghost or caption covers any ball.
+  lobs = List.filled_by(6, i => Throw(250 + i * 6, 60, 60))
+  made = [Throw(234, 12, 65)] + lobs + [Throw(204, 55, 35)]
+  tab = open_game_with(made)
+  expect_balls_painted(tab, made)
+  tab.click("Take back")
+  expect_balls_painted(tab, made[..7])
+}
+
+test "the keys change no throw of a full tape" {
+  tab = open_game_with(full_tape)
+  for key in ["w", "d", "e", "t"] { tab.press(key) }
+  expect throws(tab) == full_tape.map(throw => throw.summary())
+}
+
+test "a saved tape of nine throws isn't read" {
+  tab = open_game_with(full_tape)
+  text = tab.stored(:local, "progress") else panic("nothing was saved")
+  tab.store(:local, "progress", text.replace("[", `[{"tick":0,"angle":0,"strength":50},`))
+  tab.reload()
+  expect tab.is_visible("Loop 0")
 }
