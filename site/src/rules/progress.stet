@@ -46,6 +46,7 @@ pub fn Progress.take_back(edit self, puzzle: Puzzle) -> Throw? {
   claim result == (old self).tape(puzzle).throws.last()
   claim @tape(puzzle) == (old self).tape(puzzle).previous()
   claim every other: Puzzle { other == puzzle or @tape(other) == (old self).tape(other) }
+  claim @fewest_throws == old @fewest_throws
 
   @tapes.get_or_insert(puzzle.name, Tape()).remove_newest()
 }
@@ -53,6 +54,12 @@ pub fn Progress.take_back(edit self, puzzle: Puzzle) -> Throw? {
 pub fn Progress.erase(edit self, puzzle: Puzzle) {
   claim @tape(puzzle).throws.is_empty()
   claim every other: Puzzle { other == puzzle or @tape(other) == (old self).tape(other) }
+  claim @fewest_throws == old @fewest_throws
 
   @tapes[puzzle.name] = Tape()
+}
+
+// Every throw and score comes back from the text that the browser is given to keep.
+pub proof fn saving_loses_nothing(progress: Progress) {
+  claim json.try_decode<Progress>(json.encode(progress)) == progress
 }
