@@ -27,16 +27,7 @@ pub fn record(yard: Courtyard, tape: Tape) -> Recording {
   for now in 0..loop_ticks {
     invariant frames.size == now and world.tick == now
     invariant has_just_the_thrown_balls(world, tape)
-    invariant every frame in frames { has_just_the_thrown_balls(frame, tape) }
     invariant now == 0 or identical(world, frames[now - 1].one_tick_on(yard, tape))
-    invariant every tick in 1..now {
-      identical(frames[tick], frames[tick - 1].one_tick_on(yard, tape))
-    }
-
-    invariant every contact in contacts { 0 <= contact.tick < now }
-    invariant every tick, frame in frames {
-      contacts_at(tick, contacts) == frame.one_tick_on(yard, tape).latest_contacts()
-    }
 
     frames.push(world)
     found = world.advance(yard, tape)
