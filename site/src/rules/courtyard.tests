@@ -1,4 +1,5 @@
-import ./body { Body, ball_radius }
+import ./body { Body }
+import ./contact { Prop, Thing }
 import ./helpers { busy_tape, story, tape_of }
 import ./puzzles { Puzzle }
 import ./recording { record }
@@ -15,6 +16,24 @@ test "the inner wall turns a ball back" {
   recording = record(puzzle.courtyard(), tape_of([throw]))
   expect story(recording, :ball(1)).first() == "Ball 1 hits the wall"
   expect recording.frames.all(frame => frame.bodies.all(body => body.position.x < face))
+}
+
+test "every ball and the roll are stopped by a shelf of any kind" {
+  (prop, number) = (each(Prop.all), each(1..9))
+  shelf = Fixture { prop, shape: :block(Vector(16, 300), Vector(944, 308)) }
+  yard = Courtyard { roll: Vector(800, 100), pigeon_x: 900, furniture: [shelf] }
+  throws = List.filled(number - 1, Throw(599, 85, 10)) + [Throw(0, -85, 10)]
+  recording = record(yard, tape_of(throws))
+  for (thing, level) in [(Thing.roll, 285.0), (Thing.ball(number), 290.0)] {
+    expect recording.contacts.any(
+      contact => contact.mover == thing and contact.other == :prop(prop)
+    )
+    levels = recording.frames.filter_map(frame => frame.body(thing)?.position.y)
+    expect levels.all(y => y < level + 0.01)
+
+    // The awning is too springy for anything to settle on.
+    if prop != :awning { expect levels[levels.size - 1].is_near(level, 0.01) }
+  }
 }
 
 // A gate that's coming down presses into whatever is under it, until that pops out to one side.

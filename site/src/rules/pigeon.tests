@@ -17,6 +17,12 @@ test "a ball goes through a pigeon that's eating, and makes no contact" {
   expect story(recording, :prop(:pigeon)) == ["The roll reaches the pigeon"]
 }
 
+test "any ball startles a hungry pigeon" {
+  number = each(1..9)
+  throws = List.filled(number - 1, Throw(599, 0, 10)) + [Throw(0, 45, 72)]
+  expect record(Puzzle.pillar.courtyard(), tape_of(throws)).frames[97].pigeon == :startled(96)
+}
+
 test "the roll goes by under a startled pigeon" {
   yard = Puzzle.pillar.courtyard()
   recording = record(yard, tape_of([Throw(30, 12, 65), Throw(20, 45, 72)]))
