@@ -36,6 +36,16 @@ test "erasing the tape asks first" {
   expect throws(tab).is_empty() and tab.is_disabled("Erase the tape")
 }
 
+test "a yes doesn't erase throws that another tab added after the question" {
+  (first, second) = (open_game(), open_game())
+  add_throw(first, 30, 1, 20)
+  first.click("Erase the tape")
+  add_throw(second, 60, 2, 20)
+  expect first.has_text(css("dialog"), "This removes 1 throw.")
+  first.click("Erase")
+  expect throws(second) == ["0.50 s · 1° · 20%", "1.00 s · 2° · 20%"]
+}
+
 test "a saved throw is read only if it's possible" {
   tab = open_game()
   text = `{"tapes":{"pillar":{"throws":[{"tick":599,"angle":0,"strength":50}]}}}`
