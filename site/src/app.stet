@@ -16,10 +16,10 @@ import ./sound { SoundSwitch }
 import ./stage { Stage }
 import ./transport { Timeline }
 
-claim before game.erase() { dialog.confirm returned true }
+claim before game.erase(_) { dialog.confirm returned true }
 
 // Nor can a handler get around that by erasing a tape itself, or by saving over it.
-claim before Progress.erase(_) { dialog.confirm returned true }
+claim before Progress.erase(_, _) { dialog.confirm returned true }
 claim never uses Storage.set except [game.visit, game.add_draft, game.take_back, game.erase]
 
 view Page() {

@@ -42,14 +42,15 @@ pub view Controls() {
 action ask_to_erase() {
   skip if running
 
-  detail = "This removes {game.loop_number.with_noun("throw")}. The other courtyards keep theirs."
+  shown = copy game.tape
+  detail = "This removes {shown.throws.size.with_noun("throw")}. The other courtyards keep theirs."
   if await dialog.confirm(
     "Erase this tape?",
     detail: detail,
     accept: "Erase",
     is_destructive: true,
   ) {
-    game.erase()
+    _ = game.erase(shown)
   }
 }
 

@@ -6,7 +6,7 @@ import ./rules/aim { preview }
 import ./rules/progress { Progress }
 import ./rules/puzzles { Puzzle }
 import ./rules/recording { record }
-import ./rules/tape { Throw, ticks_per_second }
+import ./rules/tape { Tape, Throw, ticks_per_second }
 import ./rules/timeline
 
 const first_draft = Throw(30, 35, 40)
@@ -64,9 +64,12 @@ pub fn take_back() {
   player.rewind()
 }
 
-pub fn erase() {
+// Returns false if another tab has changed the tape since the player agreed to lose it.
+pub fn erase(agreed: Tape) -> Bool {
   here = @puzzle
-  @saved.change(it => it.erase(here))
+  if not @saved.change(it => it.erase(here, agreed)) { return false }
+
   @draft = first_draft
   player.rewind()
+  true
 }

@@ -51,12 +51,15 @@ pub fn Progress.take_back(edit self, puzzle: Puzzle) -> Throw? {
   @tapes.get_or_insert(puzzle.name, Tape()).remove_newest()
 }
 
-pub fn Progress.erase(edit self, puzzle: Puzzle) {
-  claim @tape(puzzle).throws.is_empty()
+// `agreed` is the tape that the player said yes to losing. Returns false if it has changed since.
+pub fn Progress.erase(edit self, puzzle: Puzzle, agreed: Tape) -> Bool {
+  claim result == ((old self).tape(puzzle) == agreed)
+  claim if result { @tape(puzzle).throws.is_empty() } else { identical(self, old self) }
   claim every other: Puzzle { other == puzzle or @tape(other) == (old self).tape(other) }
   claim @fewest_throws == old @fewest_throws
 
   @tapes[puzzle.name] = Tape()
+  true
 }
 
 // Every throw and score comes back from the text that the browser is given to keep.

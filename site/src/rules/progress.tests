@@ -2,7 +2,7 @@ const miss = Throw(599, 45, 10)
 const winner = Throw(30, 12, 65)
 
 fn play_afresh(edit progress: Progress, throws: [Throw]) -> Int? {
-  progress.erase(:pillar)
+  _ = progress.erase(:pillar, copy progress.tape(:pillar))
   for throw in throws { _ = progress.add(:pillar, throw) }
   progress.best(:pillar)
 }
