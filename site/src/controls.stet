@@ -1,6 +1,7 @@
 // The panel where the next throw is set, added and taken back.
 import icons { Icon }
 import widgets/dialog
+import widgets/toasts
 import ./colors { color_of }
 import ./game
 import ./rules/tape { Throw, full_strength, last_tick, least_strength, steepest_angle, time_text }
@@ -44,13 +45,10 @@ action ask_to_erase() {
 
   shown = copy game.tape
   detail = "This removes {shown.throws.size.with_noun("throw")}. The other courtyards keep theirs."
-  if await dialog.confirm(
-    "Erase this tape?",
-    detail: detail,
-    accept: "Erase",
-    is_destructive: true,
-  ) {
-    _ = game.erase(shown)
+  is_agreed =
+    await dialog.confirm("Erase this tape?", detail: detail, accept: "Erase", is_destructive: true)
+  if is_agreed and not game.erase(shown) {
+    toasts.show("The tape was changed in another tab, so it wasn't erased.")
   }
 }
 

@@ -44,6 +44,11 @@ test "a yes doesn't erase throws that another tab added after the question" {
   expect first.has_text(css("dialog"), "This removes 1 throw.")
   first.click("Erase")
   expect throws(second) == ["0.50 s · 1° · 20%", "1.00 s · 2° · 20%"]
+  expect first.is_visible("The tape was changed in another tab, so it wasn't erased.")
+
+  first.click("Erase the tape")
+  first.click("Erase")
+  expect throws(second).is_empty()
 }
 
 test "a saved throw is read only if it's possible" {

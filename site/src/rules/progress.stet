@@ -58,6 +58,7 @@ pub fn Progress.erase(edit self, puzzle: Puzzle, agreed: Tape) -> Bool {
   claim every other: Puzzle { other == puzzle or @tape(other) == (old self).tape(other) }
   claim @fewest_throws == old @fewest_throws
 
+  if @tape(puzzle) != agreed { return false }
   @tapes[puzzle.name] = Tape()
   true
 }
