@@ -178,3 +178,18 @@ test "nothing that's rolling on the cobbles is jolted without a contact to show 
     }
   }
 }
+
+// Balls 1 and 5 lie side by side in the basket, and ball 4 drops onto ball 1.
+test "a ball that's knocked into its neighbor makes a contact with it" {
+  throws = [
+    Throw(30, 45, 31), Throw(150, 12, 62), Throw(376, 83, 85), Throw(342, 26, 33),
+    Throw(28, 62, 37),
+  ]
+  recording = record(Puzzle.gate.courtyard(), tape_of(throws))
+  expect recording.frames[396].body(:ball(5)) is some(ball) and ball.velocity.length() < 1.0
+  expect recording.frames[397].body(:ball(5)) is some(ball) and ball.velocity.length() > 180.0
+  expect recording.contacts
+      .filter(contact => contact.tick == 396)
+      .map(contact => contact.description())
+    == ["Ball 4 hits ball 1", "Ball 5 hits ball 1"]
+}
