@@ -23,6 +23,14 @@ pub fn busy_tape(puzzle: Puzzle, seed: Int) -> Tape {
   tape
 }
 
+// Every ball is aimed like the solution's first, so they pile up, in the basket if there is one.
+pub fn crowded_tape(puzzle: Puzzle, seed: Int) -> Tape {
+  var rng = random.new(seed)
+  var tape = Tape()
+  for _ in 0..8 { _ = tape.add(Throw { ..puzzle.solution()[0], tick: rng.below(500) }) }
+  tape
+}
+
 // All that happens to one thing during a loop.
 pub fn story(recording: Recording, thing: Thing) -> List<Text> {
   recording.contacts

@@ -2,7 +2,7 @@ import ./body { Body, hand }
 import ./contact { Thing }
 import ./courtyard { ground, width }
 import ./fixture { Fixture }
-import ./helpers { busy_tape, story, tape_of }
+import ./helpers { busy_tape, crowded_tape, story, tape_of }
 import ./machines { Trigger }
 import ./puzzles { Puzzle }
 import ./timeline { first_departure }
@@ -192,4 +192,40 @@ test "a ball that's knocked into its neighbor makes a contact with it" {
       .filter(contact => contact.tick == 396)
       .map(contact => contact.description())
     == ["Ball 4 hits ball 1", "Ball 5 hits ball 1"]
+}
+
+// Gravity and a neighbor's gentle push change a velocity by less than this in a tick.
+const least_jolt = 120.0
+
+fn expect_every_jolt_explained(yard: Courtyard, tape: Tape) {
+  recording = record(yard, tape)
+  for tick in 0..599 {
+    for body in recording.frames[tick].bodies {
+      next = recording.frames[tick + 1].body(body.thing) else continue
+      if (next.velocity - body.velocity).length() < least_jolt { continue }
+
+      // The jet goes on pushing for as long as something rides it.
+      if neighbors(body, yard, recording.frames[tick]).has(:prop(:fountain)) { continue }
+
+      // What's knocked into a wall that it was lying against may bounce off in the next tick.
+      expect recording.contacts.any(
+        contact => tick - 1 <= contact.tick <= tick and contact.involves(body.thing)
+      )
+    }
+  }
+}
+
+test "nothing is jolted without a contact to show for it, whatever it's touching" (
+  puzzle: Puzzle,
+  seed: Int,
+) {
+  expect_every_jolt_explained(puzzle.courtyard(), busy_tape(puzzle, seed))
+  expect_every_jolt_explained(puzzle.courtyard(), crowded_tape(puzzle, seed))
+}
+
+test "balls that have settled in a heap make no more contacts" {
+  throws = List.filled_by(4, i => Throw(i * 40, 45, 31))
+  recording = record(Puzzle.gate.courtyard(), tape_of(throws))
+  expect recording.frames[599].bodies.count(body => (body.position.x - 290).abs() < 30.0) == 4
+  expect recording.contacts.all(contact => contact.tick < 400)
 }
