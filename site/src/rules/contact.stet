@@ -1,4 +1,4 @@
-// A contact is the moment at which two things begin to touch.
+// A contact is the moment at which two things begin to touch, or one is knocked into the other.
 import ./vector { Vector }
 
 // The parts of a courtyard that can be touched, but that nothing knocks out of place.

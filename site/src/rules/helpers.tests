@@ -27,7 +27,10 @@ pub fn busy_tape(puzzle: Puzzle, seed: Int) -> Tape {
 pub fn crowded_tape(puzzle: Puzzle, seed: Int) -> Tape {
   var rng = random.new(seed)
   var tape = Tape()
-  for _ in 0..8 { _ = tape.add(Throw { ..puzzle.solution()[0], tick: rng.below(500) }) }
+  for _ in 0..8 {
+    _ = tape.add(Throw { ..puzzle.solution()[0], tick: rng.below(500) })
+  }
+
   tape
 }
 

@@ -6,6 +6,9 @@ import ./fixture { Gap }
 // Two things have to part by this much before they can make contact again.
 const parting_gap = 1.0
 
+// Or one has to be knocked into the other at this speed, which is more than leaning on it gives.
+const least_knocking_speed = 30.0
+
 pub type Touches {
   before: List<(Thing, Thing)> = [],
   now: List<(Thing, Thing)> = [],
@@ -33,10 +36,18 @@ pub fn Touches.note(edit self, body: Body, other: Thing, gap: Gap) -> Bool {
 
   pair = (body.thing, other)
   was_touching = @before.has(pair) or @now.has(pair)
-  is_new = gap.distance < 0.0 and not was_touching
+  is_new = gap.distance < 0.0 and (not was_touching or @is_fresh_knock(body, other, gap))
   if is_new or was_touching { @now.push(pair) }
   if is_new { @contacts.push(contact_of(@tick, body, other, gap)) }
   is_new
+}
+
+// A prop doesn't give way, so pressing harder on one isn't news. Two bodies may rattle for several
+// steps of a tick, which is all one knock.
+fn Touches.is_fresh_knock(self, body: Body, other: Thing, gap: Gap) -> Bool {
+  other is not :prop(_)
+    and -body.velocity.dot(gap.normal) >= least_knocking_speed
+    and not @contacts.any(contact => contact.mover == body.thing and contact.other == other)
 }
 
 // If they're touching, this takes it as old news, so that it won't become a contact.
