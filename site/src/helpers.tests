@@ -16,6 +16,15 @@ pub fn open_game() -> BrowserTab {
   tab
 }
 
+pub fn open_phone(width: Int, height: Int) -> BrowserTab {
+  tab = open_blank_tab()
+  tab.add_touch_screen()
+  tab.set_frame_rate(5)
+  tab.resize(width, height)
+  tab.visit("/")
+  tab
+}
+
 // The color that's painted over the backdrop at a point, which is in the courtyard's units.
 pub fn color_at(tab: BrowserTab, x: F64, y: F64) -> Text {
   wait(200ms)

@@ -1,6 +1,6 @@
 import test_tabs { BrowserTab, css, role, wait }
 import ./helpers {
-  add_throw, counter, dials, full_tape, marks_of, open_game, open_game_with, throws,
+  add_throw, counter, dials, full_tape, marks_of, open_game, open_game_with, open_phone, throws,
 }
 import ./rules/contact { Thing }
 import ./rules/tape { time_text }
@@ -81,6 +81,16 @@ test "the ruler scrubs the tape, and the last lane moves the next throw" {
   expect counter(tab) == "3.00 s" and dials(tab)[0] == "3.00 s"
   tab.point_at(css(".next .track"), length + 50, 8)
   expect dials(tab)[0] == "9.98 s"
+}
+
+test "scrolling a phone by the last lane doesn't move a throw that was taken back" {
+  tab = open_phone(360, 740)
+  add_throw(tab, 77, -12, 63)
+  tab.click("Take back")
+  tab.finger_down(css(".next .track"), 250, 10)
+  tab.finger_move(css(".next .track"), 250, -150)
+  tab.finger_up()
+  expect dials(tab) == ["1.28 s", "-12°", "63%"]
 }
 
 test "the tape stays where it's paused, and plays on from there" {
