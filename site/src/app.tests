@@ -1,5 +1,5 @@
 import test_tabs { css, wait }
-import ./helpers { add_throw, color_at, open_game }
+import ./helpers { add_throw, color_at, counter, dials, open_game, open_phone, set_dials, throws }
 
 with test_tabs
 
@@ -10,6 +10,37 @@ test "the page fits a phone" {
   add_throw(tab, 255, 0, 20)
   tab.type("Moment", "599")
   expect not tab.overflows_horizontally(css("html"))
+}
+
+test "a swipe that scrolls a phone changes nothing, wherever it starts outside the picture" {
+  set_time_limit(120s)
+  tab = open_phone(360, 740)
+  add_throw(tab, 540, 0, 20)
+  set_dials(tab, 77, -12, 63)
+  for target in [
+    ".goal",
+    "[aria-label='Moment']",
+    "[aria-label='Angle']",
+    "[aria-label='Strength']",
+    ".buttons .primary",
+    ".departure button",
+    ".ruler .track",
+    "[aria-label='Roll'] .track",
+    "[aria-label='Ball 1'] .track",
+    ".mark",
+    ".next .track",
+    "tbody button",
+  ] {
+    box = tab.bounding_box(css(target))
+
+    // No thumb goes quite straight.
+    tab.finger_down(css(target), box.width / 2, box.height / 2)
+    tab.finger_move(css(target), box.width / 2 + 20, -100)
+    tab.finger_up()
+    expect (target, counter(tab), dials(tab)) == (target, "1.28 s", ["1.28 s", "-12°", "63%"])
+    expect ["Moment", "Angle", "Strength"].map(dial => tab.value(dial)) == ["77", "-12", "63"]
+    expect throws(tab).size == 1
+  }
 }
 
 test "choosing a courtyard shows its goal and its picture" {

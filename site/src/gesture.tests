@@ -80,6 +80,22 @@ test "Escape gives up a drag" {
   expect dials(tab) == ["0.50 s", "35°", "40%"] and throws(tab).is_empty()
 }
 
+test "giving up a drag leaves the tape where it was paused, or lets it play on" {
+  tab = open_game()
+  start_drag(tab)
+  tab.press("escape")
+  tab.pointer_up()
+  expect tab.is_visible("Pause")
+
+  tab.click(css(".ruler .track"))
+  start_drag(tab)
+  tab.press("escape")
+  tab.pointer_up()
+  start_drag(tab)
+  tab.pointer_up()
+  expect throws(tab) == ["5.00 s · 37° · 50%"]
+}
+
 test "a throw that's added by its key during a drag isn't added again" {
   tab = open_game()
   start_drag(tab)

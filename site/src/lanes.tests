@@ -93,6 +93,24 @@ test "scrolling a phone by the last lane doesn't move a throw that was taken bac
   expect dials(tab) == ["1.28 s", "-12°", "63%"]
 }
 
+test "a finger picks a moment by tapping a lane or a mark, or by sliding along a lane" {
+  tab = open_phone(360, 740)
+  add_throw(tab, 540, 0, 20)
+  tab.tap(ruler)
+  expect counter(tab) == "5.00 s"
+  tab.tap(css(".mark"))
+  expect counter(tab) == "9.75 s"
+
+  lane = css(".next .track")
+  length = tab.bounding_box(lane).width
+  tab.finger_down(lane, length * 0.1, 8)
+  tab.finger_move(lane, length * 0.7, 20)
+  expect dials(tab)[0] == "7.00 s"
+  tab.finger_move(lane, length * 0.1, 20)
+  expect dials(tab)[0] == "1.00 s"
+  tab.finger_up()
+}
+
 test "the tape stays where it's paused, and plays on from there" {
   tab = open_game()
   tab.type("Moment", "120")
