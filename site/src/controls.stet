@@ -83,6 +83,8 @@ view Dials() {
 
 // A slider, with a button on each side for single steps.
 view Dial(name: Str, reading: Str, setting: Int, low: Int, high: Int, on.turn: Int) {
+  var before_press: game.Bookmark? = none
+
   <div class="dial">
     <span>{name}</span>
     <button
@@ -100,6 +102,8 @@ view Dial(name: Str, reading: Str, setting: Int, low: Int, high: Int, on.turn: I
       max={high}
       value={setting}
       on.input={on.turn(value)}
+      on.pointerdown={@before_press = game.bookmark()}
+      on.pointercancel={if @before_press.take() is some(place) { game.return_to(place) }}
     />
     <button
       class="ghost icon small"

@@ -6,7 +6,7 @@ import ./rules/aim { preview }
 import ./rules/progress { Progress }
 import ./rules/puzzles { Puzzle }
 import ./rules/recording { record }
-import ./rules/tape { Tape, Throw, ticks_per_second }
+import ./rules/tape { Tape, Throw, Tick, ticks_per_second }
 import ./rules/timeline
 
 const first_draft = Throw(30, 35, 40)
@@ -46,6 +46,19 @@ pub fn set_draft(throw: Throw) {
   if @tape.is_full() { return }
   @draft = throw
   player.pause_at(throw.tick)
+}
+
+// All that a press can change before it's over. It may yet be given up, or turn out to be the start
+// of a swipe that scrolls the page.
+pub type Bookmark { draft: Throw, tick: Tick, motion: player.Motion }
+
+pub fn bookmark() -> Bookmark {
+  Bookmark { draft: @draft, tick: player.tick, motion: player.motion }
+}
+
+pub fn return_to(place: Bookmark) {
+  @draft = place.draft
+  player.resume_at(place.tick, place.motion)
 }
 
 pub fn add_draft() {

@@ -3,13 +3,13 @@ import ./game
 import ./player
 import ./rules/aim { throw_toward }
 import ./rules/courtyard { width }
-import ./rules/tape { Throw, Tick }
+import ./rules/tape { Tick }
 import ./rules/vector { Vector }
 
 // A pointer that has moved fewer of the screen's pixels than this has only been pressed.
 const least_drag = 8.0
 
-data Drag { pointer: Int, start: Vector, has_moved: Bool = false, draft_before: Throw }
+data Drag { pointer: Int, start: Vector, has_moved: Bool = false, before: game.Bookmark }
 
 var drag: Drag? = none
 
@@ -24,7 +24,7 @@ pub fn press(event: PointerEvent) {
   if event.button != 0 or game.tape.is_full() { return }
   if @drag is some(drag) and drag.pointer != event.id { return }
 
-  @drag = Drag { pointer: event.id, start: Vector(event.x, event.y), draft_before: game.draft }
+  @drag = Drag { pointer: event.id, start: Vector(event.x, event.y), before: game.bookmark() }
 
   // Someone who has stopped the tape is aiming at the moment that they can see.
   aim_at(event, if player.motion == :paused { player.tick } else { game.draft.tick })
@@ -45,9 +45,9 @@ pub fn release(event: PointerEvent) {
   if ended.has_moved { game.add_draft() }
 }
 
-// Gives up the drag, and puts the dials back as they were.
+// Gives up the drag, and puts the dials and the player back as they were.
 pub fn cancel() {
-  if @drag.take() is some(abandoned) { game.set_draft(abandoned.draft_before) }
+  if @drag.take() is some(abandoned) { game.return_to(abandoned.before) }
 }
 
 fn drag_of(event: PointerEvent) -> Drag? {

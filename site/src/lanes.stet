@@ -61,10 +61,10 @@ view NextLane() {
 
 // A strip that's ten seconds long, and picks the tick under a pointer that presses or drags on it.
 view Track(children: view(), on.pick: Tick) {
-  var is_held = false
+  var before_press: game.Bookmark? = none
 
   fn pick(event: PointerEvent) {
-    if @is_held {
+    if @before_press is not none {
       on.pick((event.x / event.width * F64(loop_ticks)).round().to_int_clamped(0, last_tick))
     }
   }
@@ -72,12 +72,12 @@ view Track(children: view(), on.pick: Tick) {
   <div
     class="track"
     on.pointerdown={
-      @is_held = event.button == 0
+      @before_press = if event.button == 0 { game.bookmark() } else { none }
       pick(event)
     }
     on.pointermove={pick(event)}
-    on.pointerup={@is_held = false}
-    on.pointercancel={@is_held = false}
+    on.pointerup={@before_press = none}
+    on.pointercancel={if @before_press.take() is some(place) { game.return_to(place) }}
   >
     children()
   </div>
@@ -93,10 +93,8 @@ view ContactMark(mark: Mark) {
     aria-label={words}
     data-tip={words}
     style.left="{percent(mark.contact.tick)}%"
-    on.pointerdown={
-      event.stop_propagation()
-      player.pause_at(mark.contact.tick)
-    }
+    on.pointerdown={event.stop_propagation()}
+    on.pointerup={player.pause_at(mark.contact.tick)}
   >
     if mark.change == :spoiled {
       <Icon name={icons.x}/>

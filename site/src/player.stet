@@ -21,6 +21,11 @@ pub fn pause_at(moment: Int) {
   @position = F64(moment.clamp(0, last_tick))
 }
 
+pub fn resume_at(moment: Tick, earlier_motion: Motion) {
+  pause_at(moment)
+  @motion = earlier_motion
+}
+
 // Winds back to the start, and plays from there.
 pub fn rewind() {
   @motion = :rewinding
