@@ -1,5 +1,7 @@
 import test_tabs { css, wait }
-import ./helpers { add_throw, color_at, counter, dials, open_game, open_phone, set_dials, throws }
+import ./helpers {
+  add_throw, color_at, counter, dials, open_game, open_phone, picture, set_dials, throws,
+}
 
 with test_tabs
 
@@ -10,6 +12,10 @@ test "the page fits a phone" {
   add_throw(tab, 255, 0, 20)
   tab.type("Moment", "599")
   expect not tab.overflows_horizontally(css("html"))
+}
+
+test "a phone on its side can show the thrower and the cobbles at once" {
+  expect open_phone(844, 340).bounding_box(picture).height <= 340
 }
 
 test "a swipe that scrolls a phone changes nothing, wherever it starts outside the picture" {
