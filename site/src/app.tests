@@ -18,6 +18,21 @@ test "a phone on its side can show the thrower and the cobbles at once" {
   expect open_phone(844, 340).bounding_box(picture).height <= 340
 }
 
+// A swipe on the picture throws, so a finger needs somewhere else to scroll by.
+test "in any window the picture keeps its shape, and leaves room for a finger above or below it" {
+  set_time_limit(120s)
+  tab = open_game()
+  for width in [320, 568, 844, 979, 980, 1366, 2560] {
+    for height in [280, 390, 768, 1440] {
+      tab.resize(width, height)
+      box = tab.bounding_box(picture)
+      expect box.height <= F64(height - 48)
+      expect box.width.is_near(box.height * 16 / 9, 1.0) and box.width >= 300
+      expect not tab.overflows_horizontally(css("html"))
+    }
+  }
+}
+
 test "a swipe that scrolls a phone changes nothing, wherever it starts outside the picture" {
   set_time_limit(120s)
   tab = open_phone(360, 740)
