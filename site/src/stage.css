@@ -1,6 +1,9 @@
 .stage {
   position: relative;
   aspect-ratio: 16 / 9;
+  /* A swipe on the picture throws, so it never fills the window, and a finger can still scroll. */
+  max-width: calc((100svh - 64px) * 16 / 9);
+  margin-inline: auto;
 }
 
 canvas {
