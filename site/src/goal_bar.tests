@@ -22,6 +22,15 @@ test "the good news comes when the pigeon is seen to eat, and goes if a newcomer
   expect tab.is_visible("Par 2") and throws(tab).is_empty()
 }
 
+test "the good news comes even if the pigeon is fed on the last tick" {
+  tab = open_game()
+  tab.click("Fountain")
+  add_throw(tab, 200, 71, 33)
+  add_throw(tab, 293, 39, 84)
+  wait(12s)
+  expect tab.texts(css(".goal")) == ["Fed at 9.98 s, with 2 throws. That's par."]
+}
+
 test "a courtyard that took more than par gets a tick and not a star" {
   tab = open_game()
   add_throw(tab, 599, 45, 10)
