@@ -1,5 +1,5 @@
-import test_tabs { css, role, wait }
-import ./helpers { add_throw, dials, open_game, throws }
+import test_tabs { becomes_true, css, role, wait }
+import ./helpers { add_throw, counter, dials, open_game, throws }
 
 with test_tabs
 
@@ -29,6 +29,24 @@ test "the good news comes even if the pigeon is fed on the last tick" {
   add_throw(tab, 293, 39, 84)
   wait(12s)
   expect tab.texts(css(".goal")) == ["Fed at 9.98 s, with 2 throws. That's par."]
+}
+
+test "the tape plays to its very end and starts again, wherever the frames fall" {
+  set_time_limit(120s)
+  tab = open_game()
+  tab.set_reduced_motion(each(false, true))
+  tab.click("Fountain")
+  add_throw(tab, 200, 71, 33)
+  add_throw(tab, 293, 39, 84)
+  for (rate, start) in [(4, 580), (7, 590), (20, 594), (24, 593), (30, 596), (30, 597), (60, 598)] {
+    tab.set_frame_rate(rate)
+    tab.reload()
+    tab.type("Moment", "{start}")
+    expect not tab.is_visible("Next courtyard")
+    tab.click("Play")
+    expect becomes_true(3s, () => counter(tab).starts_with("0."))
+    expect tab.is_visible("Next courtyard")
+  }
 }
 
 test "a courtyard that took more than par gets a tick and not a star" {
