@@ -1,5 +1,5 @@
 // The tape player, which keeps track of the moment that's showing.
-import ./rules/tape { Tick, last_tick, loop_ticks, ticks_per_second }
+import ./rules/tape { Tick, last_tick, ticks_per_second }
 
 pub type Motion = playing | paused | rewinding
 
@@ -46,9 +46,10 @@ task run {
   }
 }
 
+// However far apart the frames are, one of them shows the last tick, since it may feed the pigeon.
 fn play(ticks: F64) {
-  @position += ticks
-  if @position >= F64(loop_ticks) { rewind() }
+  if @tick == last_tick { return rewind() }
+  @position = min(@position + ticks, F64(last_tick))
 }
 
 fn wind_back(ticks: F64) {
