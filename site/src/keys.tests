@@ -1,5 +1,5 @@
-import test_tabs
-import ./helpers { dials, open_game, throws }
+import test_tabs { css }
+import ./helpers { counter, dials, full_tape, open_game, open_game_with, throws }
 
 with test_tabs
 
@@ -33,4 +33,11 @@ test "the keys do nothing while the help is open" {
   tab.press("w")
   tab.click("Close")
   expect dials(tab)[1] == "35°"
+}
+
+test "a full tape can be stepped through from the keyboard" {
+  tab = open_game_with(full_tape)
+  tab.press_in(css(".departure button"), "enter")
+  tab.press("f")
+  expect counter(tab) == "6.85 s"
 }
