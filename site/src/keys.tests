@@ -41,3 +41,29 @@ test "a full tape can be stepped through from the keyboard" {
   tab.press("f")
   expect counter(tab) == "6.85 s"
 }
+
+test "on any tape, the keyboard goes a tick at a time from end to end, and moves no throw" {
+  made = full_tape[..each(0, 7, 8)]
+  tab = open_game_with(made)
+  before = dials(tab)
+  for (share, keys, shown) in [
+    (0.0, "bf", ["0.00 s", "0.02 s"]),
+    (0.5, "ffb", ["5.02 s", "5.03 s", "5.02 s"]),
+    (0.997, "ffb", ["9.98 s", "9.98 s", "9.97 s"]),
+  ] {
+    ruler = css(".ruler .track")
+    tab.point_at(ruler, max(tab.bounding_box(ruler).width * share, 0.4), 8)
+    tab.pointer_down()
+    tab.pointer_up()
+    for index, time in shown {
+      tab.press(keys[index..index + 1])
+      expect counter(tab) == time
+    }
+  }
+
+  tab.key_down("b")
+  tab.key_repeat("b")
+  tab.key_up("b")
+  expect counter(tab) == "9.93 s"
+  expect dials(tab) == before and throws(tab) == made.map(throw => throw.summary())
+}
