@@ -14,6 +14,8 @@ pub type Action =
   | earlier
   | add
   | take_back
+  | step_back
+  | step_forward
   | play
   | rewind
   | cancel
@@ -27,6 +29,8 @@ pub const commands: List<Command<Action>> = [
   Command { id: :later, label: "Throw later", keys: "e" },
   Command { id: :add, label: "Add the throw", keys: "t" },
   Command { id: :take_back, label: "Take back the newest", keys: "z" },
+  Command { id: :step_back, label: "Step back", keys: "b" },
+  Command { id: :step_forward, label: "Step forward", keys: "f" },
   Command { id: :play, label: "Play or pause", keys: "p" },
   Command { id: :rewind, label: "Rewind", keys: "r" },
   Command { id: :cancel, label: "Give up a drag", keys: "escape" },
@@ -43,6 +47,8 @@ pub fn press(event: KeyEvent) {
     :softer => game.set_draft(game.draft.nudged(percent: -1))
     :later => game.set_draft(game.draft.nudged(ticks: 1))
     :earlier => game.set_draft(game.draft.nudged(ticks: -1))
+    :step_back => player.pause_at(player.tick - 1)
+    :step_forward => player.pause_at(player.tick + 1)
 
     // A key that's held down keeps nudging, but mustn't fill the tape or empty it.
     _ if event.repeat => {}
