@@ -43,3 +43,10 @@ test "on a full tape, the list has every contact of both loops" {
     .map(mark => "{time_text(mark.contact.tick)} {mark.contact.description()} {mark.change.label}")
   expect tab.texts(css("tr:has(.first-departure)")) == ["6.83 s Ball 8 hits ball 1 new"]
 }
+
+test "a narrow phone doesn't cut off what was hit" {
+  tab = open_game()
+  tab.resize(320, 640)
+  add_throw(tab, 30, 12, 65)
+  expect not tab.overflows_horizontally(css("td", text: "The roll reaches the pigeon"))
+}
