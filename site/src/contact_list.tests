@@ -1,6 +1,6 @@
-import test_tabs { css }
+import test_tabs { css, wait }
 import ./helpers { add_throw, counter, full_tape, marks_of, open_game, open_game_with }
-import ./rules/tape { time_text }
+import ./rules/tape { Throw, time_text }
 
 with test_tabs
 
@@ -49,4 +49,29 @@ test "a narrow phone doesn't cut off what was hit" {
   tab.resize(320, 640)
   add_throw(tab, 30, 12, 65)
   expect not tab.overflows_horizontally(css("td", text: "The roll reaches the pigeon"))
+}
+
+// A list this long draws only the rows that are in view.
+test "at any width, every contact of a long list can be scrolled to and read in full" {
+  set_time_limit(120s)
+  made = [
+    Throw(2, -26, 98), Throw(0, 83, 96), Throw(2, -19, 94), Throw(2, 30, 80), Throw(2, -33, 88),
+    Throw(1, -46, 50), Throw(2, 21, 60), Throw(1, 2, 30),
+  ]
+  expected = marks_of(made)
+    .map(mark => "{time_text(mark.contact.tick)} {mark.contact.description()} {mark.change.label}")
+  tab = open_game_with(made)
+  tab.resize(each(320, 360, 1280), 800)
+  rows = css("tbody tr:has(button)")
+  expect tab.count(rows) < expected.size
+
+  var seen = Set<Text>()
+  for _ in 0..expected.size / 8 {
+    for row in tab.texts(rows) { seen.add(row) }
+    expect not tab.overflows_horizontally(css("td"))
+    tab.scroll_by(css(".rows"), 0, 400)
+    wait(200ms)
+  }
+
+  expect expected.filter(row => not seen.has(row)) == []
 }
