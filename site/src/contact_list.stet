@@ -31,7 +31,7 @@ fn rows(marks: [Mark], departure: Mark?) -> List<Row> {
 pub view ContactList() {
   live columns = [
     data_table.column("tick", "Time", sortable: false, width: 60),
-    data_table.column("contact", "Contact", sortable: false),
+    data_table.column("contact", "Contact", sortable: false, cell_class: "wrap"),
     data_table.column("change", "Change", sortable: false, width: 80),
   ]
   live table = data_table.table(
