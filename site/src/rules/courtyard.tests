@@ -65,6 +65,20 @@ test "a gate that closes on the roll squeezes it out on the side that its middle
   expect frames[107].gate_lift == 0 and frames[107].bodies[0].position.x.is_near(718.0, 1.0)
 }
 
+// Ball 6 is right under the gate's foot at tick 265.
+test "a gate that closes on a ball doesn't drive it into the cobbles" {
+  throws = [
+    Throw(30, 24, 37), Throw(90, 36, 85), Throw(2, -22, 16), Throw(1, 64, 62), Throw(2, 64, 49),
+    Throw(0, 39, 25), Throw(2, -14, 52), Throw(2, 28, 40),
+  ]
+  frames = record(Puzzle.bell.courtyard(), tape_of(throws)).frames
+  expect frames[265].gate_lift == 2
+  expect frames[265].body(:ball(6)) is some(ball) and ball.position.x.is_near(730.0, 1.0)
+  for frame in frames {
+    expect frame.bodies.all(body => body.position.y + body.radius() < ground + 0.01)
+  }
+}
+
 // A fast ball catches up with a slow one. The other six only leave at the last tick.
 test "any two balls knock each other off course" {
   newer = each(1..8)
