@@ -10,20 +10,36 @@ pub type Shape =
 
 pub data Fixture { prop: Prop, shape: Shape, velocity: Vector = Vector {} }
 
-// How far a point is from a shape's surface, and which way leads away from it.
+// How far a point is from a shape's surface, and which way leads away from it. The distance is
+// below zero inside the shape.
 pub data Gap { distance: F64, normal: Vector }
 
 pub fn Gap.reversed(self) -> Gap { Gap { ..self, normal: -@normal } }
 
 pub fn Shape.gap_to(self, point: Vector) -> Gap {
   (nearest, thickness) = match self {
-    :block(low, high) => (Vector(point.x.clamp(low.x, high.x), point.y.clamp(low.y, high.y)), 0.0)
+    :block(low, high) => {
+      clamped = Vector(point.x.clamp(low.x, high.x), point.y.clamp(low.y, high.y))
+      if clamped == point { return way_out(low, high, point) }
+      (clamped, 0.0)
+    }
     :rod(from, to, radius) => (nearest_on_line(from, to, point), radius)
     :disc(center, radius) => (center, radius)
   }
 
   offset = point - nearest
   Gap { distance: offset.length() - thickness, normal: offset.direction() }
+}
+
+// From inside a block, it's through the nearest side.
+fn way_out(low: Vector, high: Vector, point: Vector) -> Gap {
+  sides = [
+    Gap { distance: low.y - point.y, normal: Vector(0, -1) },
+    Gap { distance: point.y - high.y, normal: Vector(0, 1) },
+    Gap { distance: low.x - point.x, normal: Vector(-1, 0) },
+    Gap { distance: point.x - high.x, normal: Vector(1, 0) },
+  ]
+  sides.max_by(side => side.distance) else panic("a block has sides")
 }
 
 fn nearest_on_line(from: Vector, to: Vector, point: Vector) -> Vector {
