@@ -31,6 +31,10 @@ pub fn Progress.add(edit self, puzzle: Puzzle, throw: Throw) -> Bool {
     (result and other == puzzle) or @tape(other) == (old self).tape(other)
   }
 
+  // A throw can't cost the player a star, or earn one in another courtyard.
+  claim if (old self).best(puzzle) is some(before) { @best(puzzle) is some(now) and now <= before }
+  claim every other: Puzzle { other == puzzle or @best(other) == (old self).best(other) }
+
   var longer = @tape(puzzle)
   if not longer.add(throw) { return false }
   if record(puzzle.courtyard(), longer).fed_at() is not none {
