@@ -25,7 +25,7 @@ view Instructions() {
   <ol>
     <li>
       <b>"Choose a moment. "</b>
-      "Drag the next ball along the timeline, or pause the tape and aim at what you see."
+      "Drag the next ball along the timeline, or pause the tape and aim on the courtyard."
     </li>
     <li>
       <b>"Add a throw. "</b>
