@@ -1,5 +1,5 @@
 import test_tabs
-import ./helpers { add_throw, color_at, dials, open_game }
+import ./helpers { add_throw, color_at, dials, full_tape, open_game, open_game_with, throws }
 
 with test_tabs
 
@@ -36,6 +36,27 @@ test "a double click adds one throw" {
   tab.double_click("Add throw")
   tab.click("Take back")
   expect tab.is_disabled("Take back")
+}
+
+test "a double click takes back one throw, and two presses of Z take back two" {
+  tab = open_game()
+  tab.click("Hoist")
+  add_throw(tab, 30, 45, 19)
+  add_throw(tab, 180, 24, 43)
+  add_throw(tab, 200, 54, 65)
+  tab.double_click("Take back")
+  expect throws(tab) == ["0.50 s · 45° · 19%", "3.00 s · 24° · 43%"]
+  expect dials(tab) == ["3.33 s", "54°", "65%"]
+  tab.press("z")
+  tab.press("z")
+  expect throws(tab).is_empty() and dials(tab) == ["0.50 s", "45°", "19%"]
+}
+
+test "a double click on a full tape's Take back leaves the dials at the newest throw" {
+  tab = open_game_with(full_tape)
+  tab.resize(1280, 800)
+  tab.double_click("Take back")
+  expect throws(tab).size == 7 and dials(tab) == ["6.17 s", "55°", "35%"]
 }
 
 test "a full tape takes no more throws until one is taken back" {
