@@ -1,0 +1,89 @@
+import test_tabs { BrowserTab, css, wait }
+import ./helpers { add_throw, dials, full_tape, open_game_with, open_phone, throws }
+import ./rules/tape { Throw, time_text }
+
+with test_tabs
+
+const take_back = css(".buttons button", text: "Take back")
+
+// The tape has lost just its newest throw, which is on the dials, and it's playing again.
+fn expect_newest_taken_back(tab: BrowserTab, made: [Throw]) {
+  newest = made[made.size - 1]
+  expect throws(tab) == made[..made.size - 1].map(throw => throw.summary())
+  expect dials(tab) == [time_text(newest.tick), "{newest.angle}°", "{newest.strength}%"]
+  expect ["Moment", "Angle", "Strength"].map(dial => tab.value(dial))
+    == ["{newest.tick}", "{newest.angle}", "{newest.strength}"]
+  expect tab.is_visible("Pause")
+}
+
+// A page that's scrolled to its end moves when it loses a lane.
+test "in any window, a double click anywhere on Take back does what one click does" {
+  set_time_limit(120s)
+  (width, height) = each((1280, 800), (768, 1024), (360, 900))
+  tab = open_game_with(full_tape)
+  tab.resize(width, height)
+  for count in reverse 1..=full_tape.size {
+    tab.scroll_by(take_back, 0, 2000)
+    box = tab.bounding_box(take_back)
+    tab.point_at(
+      take_back,
+      box.width * F64(count) / 9,
+      [box.height / 2, 1.0, box.height - 1][count % 3],
+    )
+    tab.double_click(take_back)
+    expect_newest_taken_back(tab, full_tape[..count])
+    wait(1s)
+  }
+}
+
+test "a double tap on Take back doesn't move a dial that slides under the finger" {
+  tab = open_phone(360, 900)
+  for throw in full_tape[..3] { add_throw(tab, throw.tick, throw.angle, throw.strength) }
+  tab.scroll_by(take_back, 0, 2000)
+  wait(1s)
+  button = tab.bounding_box(take_back)
+  for _ in 0..2 {
+    page = tab.bounding_box(css("main"))
+    tab.finger_down(css("main"), button.x + 10 - page.x, button.y + button.height / 2 - page.y)
+    tab.finger_up()
+  }
+
+  expect tab.bounding_box("Strength").overlaps(button)
+  expect_newest_taken_back(tab, full_tape[..3])
+}
+
+test "two separate clicks in one place take back two throws, from any tape" {
+  made = full_tape[..each(2, 7, 8)]
+  tab = open_game_with(made)
+  tab.resize(1280, 800)
+  tab.hover(take_back)
+  for count in [made.size, made.size - 1] {
+    tab.pointer_down()
+    tab.pointer_up()
+    expect_newest_taken_back(tab, made[..count])
+    wait(1s)
+  }
+}
+
+// The dials may have the only copy of a throw that was taken back.
+test "a double click that closes a dialog doesn't aim at the picture behind it" {
+  tab = open_game_with(full_tape)
+  tab.resize(1280, 800)
+  tab.click(take_back)
+  (opener, closer) = each(("Erase the tape", "Cancel"), ("How to play", "Close"))
+  tab.click(opener)
+  wait(1s)
+  tab.double_click(closer)
+  expect_newest_taken_back(tab, full_tape)
+}
+
+test "a later click in a closed dialog's place does aim" {
+  tab = open_game_with(full_tape[..1])
+  tab.resize(1280, 800)
+  tab.click("Erase the tape")
+  tab.click("Cancel")
+  wait(600ms)
+  tab.pointer_down()
+  tab.pointer_up()
+  expect dials(tab)[2] == "100%"
+}
