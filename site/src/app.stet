@@ -6,6 +6,7 @@ import widgets/toasts
 import widgets/tooltips
 import ./contact_list { ContactList }
 import ./controls { Controls }
+import ./double_click
 import ./game
 import ./goal_bar { GoalBar }
 import ./help { Help }
@@ -23,7 +24,7 @@ claim before Progress.erase(_, _) { dialog.confirm returned true }
 claim never uses Storage.set except [game.visit, game.add_draft, game.take_back, game.erase]
 
 view Page() {
-  <main class="game dark" on.keydown={keys.press(event)}>
+  <main class="game dark" on.keydown={keys.press(event)} on.mount={double_click.watch_buttons()}>
     <header>
       <h1>"The Looping Courtyard Tape"</h1>
       <tabs.Tabs

@@ -5,8 +5,7 @@
   padding: 12px 14px 14px;
 }
 
-h2 { display: flex; align-items: center; gap: 8px }
-p { margin: 0 }
+h2 { display: flex; align-items: center; gap: 8px; min-height: 24px }
 
 .ball {
   display: grid;
@@ -18,6 +17,10 @@ p { margin: 0 }
   color: var(--panel);
   font: 700 0.9rem var(--font-sans);
 }
+
+.dials { position: relative; display: grid; gap: 6px }
+.full .dial { visibility: hidden }
+.full p { position: absolute; inset: 0; margin: 0 }
 
 .dial {
   display: grid;

@@ -10,13 +10,18 @@ pub view Controls() {
   <section class="controls" aria-label="Next throw" style.--ball={color_of(:ball(game.next_ball))}>
     if game.tape.is_full() {
       <h2>"The tape is full"</h2>
-      <p>"It holds {tape.max_throws} throws. Take one back to try something else."</p>
     } else {
       <h2><span class="ball">"{game.next_ball}"</span>"Next throw"</h2>
-      <Dials/>
     }
+    // A full tape's dials are hidden but keep their room, so that the buttons don't move.
+    <div class="dials" class.full={game.tape.is_full()}>
+      <Dials/>
+      if game.tape.is_full() {
+        <p>"It holds {tape.max_throws} throws. Take one back to try something else."</p>
+      }
+    </div>
+    // A double click adds or takes back only one throw.
     <div class="buttons">
-      // A double click adds only one throw.
       <button
         class="primary"
         disabled={game.tape.is_full()}
@@ -24,7 +29,10 @@ pub view Controls() {
       >
         <Icon name={icons.plus}/>"Add throw"
       </button>
-      <button disabled={game.loop_number == 0} on.click={game.take_back()}>
+      <button
+        disabled={game.loop_number == 0}
+        on.click={if event.click_count < 2 { game.take_back() }}
+      >
         <Icon name={icons.undo_2}/>"Take back"
       </button>
       <button
