@@ -3,20 +3,28 @@
 import storage
 import ./player
 import ./rules/aim { preview }
-import ./rules/progress { Progress }
+import ./rules/progress { Progress, read_whole }
 import ./rules/puzzles { Puzzle }
 import ./rules/recording { record }
+import ./rules/salvage { salvage }
 import ./rules/tape { Tape, Throw, Tick, ticks_per_second }
 import ./rules/timeline
 
 const first_draft = Throw(30, 35, 40)
 
-live saved = storage.slot("progress", Progress())
+// This slot refuses a text that has any damage, and so copies it to "progress.unread" before it
+// saves over it. The second one only reads that text, for the sake of its sound parts.
+live saved = storage.slot("progress", Progress(), from_text: read_whole)
+live saved_text = storage.slot("progress", "", from_text: verbatim)
+live salvaged = salvage(@saved_text.value)
 
 // Each browser tab remembers its own courtyard.
 live last_visited = storage.slot("courtyard", "", area: :tab)
 
-pub live progress = @saved.value
+// After a save that failed, the slot has newer progress than the text does.
+live sound_parts = if @saved.is_unreadable and not @saved.has_failed { @salvaged?.progress } else { none }
+
+pub live progress = @sound_parts else @saved.value
 pub live puzzle = Puzzle.from_name(@last_visited.value) else Puzzle.pillar
 pub live tape = @progress.tape(@puzzle)
 
@@ -63,7 +71,7 @@ pub fn return_to(place: Bookmark) {
 
 pub fn add_draft() {
   (here, throw) = (@puzzle, @draft)
-  if not @saved.change(it => it.add(here, throw)) { return }
+  if not change_progress(it => it.add(here, throw)) { return }
 
   // Two balls that left together would only hit each other.
   @draft = @draft.nudged(ticks: ticks_per_second)
@@ -73,16 +81,33 @@ pub fn add_draft() {
 // The throw becomes the draft again, so that a near miss only needs a nudge.
 pub fn take_back() {
   here = @puzzle
-  @draft = @saved.change(it => it.take_back(here)) else return
+  @draft = change_progress(it => it.take_back(here)) else return
   player.rewind()
 }
 
 // Returns false if another tab has changed the tape since the player agreed to lose it.
 pub fn erase(agreed: Tape) -> Bool {
   here = @puzzle
-  if not @saved.change(it => it.erase(here, agreed)) { return false }
+  if not change_progress(it => it.erase(here, agreed)) { return false }
 
   @draft = first_draft
   player.rewind()
   true
 }
+
+// Changes the newest progress that can be read, and saves it if that made a difference.
+fn change_progress<R: Owned>(make_change: pure fn(edit Progress) -> R) -> R {
+  @saved.read_again()
+  @saved_text.read_again()
+  if @sound_parts is some(sound_parts) {
+    // The damaged text stays until there's something new to save.
+    var changed = copy sound_parts
+    outcome = make_change(edit changed)
+    if changed == sound_parts { return outcome }
+    @saved.set(sound_parts)
+  }
+
+  @saved.change(make_change)
+}
+
+fn verbatim(text: Str) -> Text? { Text(text) }

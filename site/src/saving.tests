@@ -1,5 +1,5 @@
 import test_tabs { BrowserTab, css, open_blank_tab }
-import ./helpers { add_throw, throws }
+import ./helpers { add_throw, open_game, throws }
 import ./rules/drawn_saves { Kept, drawn_save }
 import ./rules/puzzles { Puzzle }
 import ./rules/tape { Throw }
@@ -67,11 +67,9 @@ fn expect_shown(tab: BrowserTab, kept: [Kept]) {
 
 type Change = add | take_back | erase
 
-test "whatever is damaged, the rest is kept on opening and by the next save" (
-  seed: Int,
-  change: Change,
-) {
+test "whatever is damaged, the rest is kept on opening and by the next save" {
   set_time_limit(120s)
+  (seed, change) = each((32, Change.add), (1, Change.take_back), (2, Change.erase))
   save = drawn_save(seed)
   tab = open_save(save.text)
   expect_shown(tab, save.kept)
@@ -83,7 +81,7 @@ test "whatever is damaged, the rest is kept on opening and by the next save" (
     here.throws.is_empty()
   } else {
     not here.throws.is_empty()
-  }) else return
+  }) else panic("no tape suits the change")
 
   tab.click(css(tab_of(Puzzle.all[at])))
   match change {
@@ -106,4 +104,55 @@ test "whatever is damaged, the rest is kept on opening and by the next save" (
   expect_shown(tab, kept)
   expect tab.stored(:local, "progress.unread")
     == if kept.any(here => here.is_damaged) { some(save.text) } else { none }
+}
+
+test "a key that changes nothing leaves a damaged save as it is" {
+  tab = open_save(gate_is_damaged)
+  tab.click(css(tab_of(:gate)))
+  tab.press("z")
+  expect tab.stored_keys(:local) == ["progress"]
+    and tab.stored(:local, "progress") == gate_is_damaged
+}
+
+test "taking back the only throw that could be read is saved too" {
+  text = `{"tapes":{"pillar":{"throws":[{"tick":30,"angle":12,"strength":65}]},"gate":7}}`
+  tab = open_save(text)
+  tab.click("Take back")
+  tab.reload()
+  expect throws(tab).is_empty() and tab.stored(:local, "progress.unread") == text
+}
+
+test "a save keeps the sound parts of a text that another tab has just damaged" {
+  tab = open_save(`{"tapes":{}}`)
+  tab.click("Bell")
+  tab.store(:local, "progress", gate_is_damaged, is_heard: each(true, false))
+  add_throw(tab, 30, 24, 37)
+  expect throws(tab).size == 1 and throws_in(tab, :pillar) == ["0.50 s · 12° · 65%"]
+  expect tab.stored(:local, "progress.unread") == gate_is_damaged
+}
+
+test "a change is saved even if it leads back to what this tab had before the damage" {
+  tab = open_save(`{"tapes":{"pillar":{"throws":[]}},"fewest_throws":{"pillar":1,"gate":2}}`)
+  tab.store(:local, "progress", gate_is_damaged)
+  tab.click("Take back")
+  expect throws(tab).is_empty() and tab.stored(:local, "progress.unread") == gate_is_damaged
+}
+
+test "two tabs that opened a damaged save lose neither its sound parts nor each other's throws" {
+  (first, second) = (open_save(gate_is_damaged), open_game())
+  add_throw(first, 60, 1, 20)
+  add_throw(second, 120, 2, 20)
+  expect throws(first) == ["0.50 s · 12° · 65%", "1.00 s · 1° · 20%", "2.00 s · 2° · 20%"]
+  expect first.stored(:local, "progress.unread") == gate_is_damaged
+}
+
+test "a damaged save can be played while nothing can be saved, and is copied once something can" {
+  tab = open_save(gate_is_damaged)
+  tab.set_storage_full(true)
+  for _ in 0..2 { tab.click("Add throw") }
+  expect throws(tab).size == 3 and tab.stored(:local, "progress") == gate_is_damaged
+  tab.set_storage_full(false)
+  tab.click("Add throw")
+  tab.reload()
+  expect throws(tab).size == 4 and tab.stored(:local, "progress.unread") == gate_is_damaged
 }

@@ -3,13 +3,28 @@
 import json { Json }
 import ./puzzles { Puzzle }
 import ./recording { record }
-import ./tape { Tape, Throw }
+import ./tape { Tape, Throw, max_throws }
 
 // Both maps go by a puzzle's name.
 pub type Progress { tapes: Map<Text, Tape> = Map(), fewest_throws: Map<Text, Int> = Map() }
+  claim every _, best in @fewest_throws { is_score(best) }
+
 pub Progress is Json
 
+pub fn is_score(throws: Int) -> Bool { 1 <= throws <= max_throws }
+
 pub fn Progress.new() -> Progress { Progress {} }
+
+pub fn Progress.of(take tapes: Map<Text, Tape>, take fewest_throws: Map<Text, Int>) -> Progress {
+  proved require every _, best in fewest_throws { is_score(best) }
+
+  Progress { tapes, fewest_throws }
+}
+
+// Returns none unless all of the text is sound.
+pub fn read_whole(text: Str) -> Progress? {
+  json.decode_strict<Progress>(text) catch _ { none }
+}
 
 pub fn Progress.tape(self, puzzle: Puzzle) -> Tape { @tapes.get(puzzle.name) else Tape() }
 pub fn Progress.best(self, puzzle: Puzzle) -> Int? { @fewest_throws.get(puzzle.name) }
@@ -51,8 +66,9 @@ pub fn Progress.take_back(edit self, puzzle: Puzzle) -> Throw? {
   claim @tape(puzzle) == (old self).tape(puzzle).previous()
   claim every other: Puzzle { other == puzzle or @tape(other) == (old self).tape(other) }
   claim @fewest_throws == old @fewest_throws
+  claim result is not none or identical(self, old self)
 
-  @tapes.get_or_insert(puzzle.name, Tape()).remove_newest()
+  if edit @tapes.get(puzzle.name) is some(tape) { tape.remove_newest() } else { none }
 }
 
 // `agreed` is the tape that the player said yes to losing. Returns false if it has changed since.
@@ -69,5 +85,5 @@ pub fn Progress.erase(edit self, puzzle: Puzzle, agreed: Tape) -> Bool {
 
 // Every throw and score comes back from the text that the browser is given to keep.
 pub proof fn saving_loses_nothing(progress: Progress) {
-  claim json.try_decode<Progress>(json.encode(progress)) == progress
+  claim read_whole(json.encode(progress)) == progress
 }
