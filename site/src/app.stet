@@ -6,6 +6,7 @@ import widgets/toasts
 import widgets/tooltips
 import ./contact_list { ContactList }
 import ./controls { Controls }
+import ./damage_notice { DamageNotice }
 import ./double_click
 import ./game
 import ./goal_bar { GoalBar }
@@ -38,6 +39,7 @@ view Page() {
       </tabs.Tabs>
       <div class="row"><SoundSwitch/><Help/></div>
     </header>
+    <DamageNotice/>
     <tabs.Panel id="courtyards" class="deck">
       <section class="screen">
         <GoalBar/>

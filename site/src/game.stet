@@ -6,7 +6,7 @@ import ./rules/aim { preview }
 import ./rules/progress { Progress, read_whole }
 import ./rules/puzzles { Puzzle }
 import ./rules/recording { record }
-import ./rules/salvage { salvage }
+import ./rules/salvage { report, salvage }
 import ./rules/tape { Tape, Throw, Tick, ticks_per_second }
 import ./rules/timeline
 
@@ -15,18 +15,33 @@ const first_draft = Throw(30, 35, 40)
 // This slot refuses a text that has any damage, and so copies it to "progress.unread" before it
 // saves over it. The second one only reads that text, for the sake of its sound parts.
 live saved = storage.slot("progress", Progress(), from_text: read_whole)
-live saved_text = storage.slot("progress", "", from_text: verbatim)
+
+live saved_text =
+  storage.slot("progress", "", from_text: verbatim, on.outside_change: @is_report_dismissed = false)
+
 live salvaged = salvage(@saved_text.value)
 
 // Each browser tab remembers its own courtyard.
 live last_visited = storage.slot("courtyard", "", area: :tab)
 
 // After a save that failed, the slot has newer progress than the text does.
-live sound_parts = if @saved.is_unreadable and not @saved.has_failed { @salvaged?.progress } else { none }
+live sound_parts = if @saved.is_unreadable and not @saved.has_failed {
+  @salvaged?.progress
+} else {
+  none
+}
 
 pub live progress = @sound_parts else @saved.value
 pub live puzzle = Puzzle.from_name(@last_visited.value) else Puzzle.pillar
 pub live tape = @progress.tape(@puzzle)
+
+var is_report_dismissed = false
+
+pub live damage_report = if @is_report_dismissed or @saved_text.found is none {
+  none
+} else {
+  report(@salvaged)
+}
 
 // The next throw. It has no effect on the courtyard until it's added.
 pub var draft = first_draft
@@ -41,6 +56,8 @@ pub live forecast = preview(@yard, @tape, @this_loop, @draft)
 // Loop 0 has no throws, and ball 3 is the one that loop 3 added.
 pub live loop_number = @tape.throws.size
 pub live next_ball = @loop_number + 1
+
+pub fn dismiss_damage_report() { @is_report_dismissed = true }
 
 pub fn visit(chosen: Puzzle) {
   if chosen == @puzzle { return }

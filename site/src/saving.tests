@@ -1,5 +1,5 @@
-import test_tabs { BrowserTab, css, open_blank_tab }
-import ./helpers { add_throw, open_game, throws }
+import test_tabs { BrowserTab, css, open_blank_tab, wait }
+import ./helpers { add_throw, dials, open_game, open_game_with, throws }
 import ./rules/drawn_saves { Kept, drawn_save }
 import ./rules/puzzles { Puzzle }
 import ./rules/tape { Throw }
@@ -32,6 +32,10 @@ fn award(tab: BrowserTab, puzzle: Puzzle) -> Text {
   badge = css("{tab_of(puzzle)} .award")
   if tab.count(badge) == 0 { "none" } else { tab.name_of(badge) }
 }
+
+fn messages(tab: BrowserTab) -> List<Text> { tab.texts(css(".alert p")) }
+
+const about_gate = "Some saved progress couldn't be read: Gate."
 
 test "a damaged tape starts blank, and the other tapes and every star are kept" {
   tab = open_save(gate_is_damaged)
@@ -151,8 +155,89 @@ test "a damaged save can be played while nothing can be saved, and is copied onc
   tab.set_storage_full(true)
   for _ in 0..2 { tab.click("Add throw") }
   expect throws(tab).size == 3 and tab.stored(:local, "progress") == gate_is_damaged
+  expect messages(tab) == [about_gate]
   tab.set_storage_full(false)
   tab.click("Add throw")
   tab.reload()
   expect throws(tab).size == 4 and tab.stored(:local, "progress.unread") == gate_is_damaged
+}
+
+test "the message is there on each visit, until a save replaces the damaged text" {
+  tab = open_save(gate_is_damaged)
+  expect messages(tab) == [about_gate]
+  tab.reload()
+  tab.click("Bell")
+  wait(20s)
+  expect messages(tab) == [about_gate]
+  add_throw(tab, 30, 24, 37)
+  expect messages(tab).is_empty()
+  tab.reload()
+  expect messages(tab).is_empty()
+}
+
+test "dismissing the message saves nothing, and doesn't hide later damage" {
+  tab = open_save(gate_is_damaged)
+  tab.click("Dismiss")
+  tab.click("Bell")
+  expect messages(tab).is_empty() and tab.stored(:local, "progress") == gate_is_damaged
+  tab.reload()
+  expect messages(tab) == [about_gate]
+  tab.click("Dismiss")
+  tab.store(:local, "progress", `{"tapes":{"hoist":7}}`)
+  expect messages(tab) == ["Some saved progress couldn't be read: Hoist."]
+}
+
+test "the message names each damaged courtyard once, in the order of the tabs" {
+  throw = `{"tick":30,"angle":12,"strength":65}`
+  tab = open_save(
+    `{"tapes":{"wall":{"throws":[`
+      + List.filled(9, throw).join(",")
+      + `]},"pillar":{"throws":[`
+      + throw
+      + `]}},"fewest_throws":{"wall":0,"pillar":-3,"bell":8}}`
+  )
+  expect messages(tab) == ["Some saved progress couldn't be read: Pillar, Wall."]
+  expect throws(tab) == ["0.50 s · 12° · 65%"] and award(tab, :pillar) == "none"
+  expect throws_in(tab, :wall).is_empty() and award(tab, :wall) == "none"
+  expect award(tab, :bell) == "solved"
+}
+
+// The page reads with the browser's parser, which salvage.tests doesn't.
+test "the message names just the damaged courtyards of any save" {
+  set_time_limit(120s)
+  tab = open_game()
+  for seed in 0..60 {
+    save = drawn_save(seed)
+    tab.store(:local, "progress", save.text)
+    names =
+      Puzzle.all.filter(puzzle => save.kept[Int(puzzle)].is_damaged).map(puzzle => puzzle.title)
+    expect messages(tab)
+      == if names.is_empty() {
+        []
+      } else {
+        ["Some saved progress couldn't be read: {names.join(", ")}."]
+      }
+  }
+}
+
+test "a text that isn't a save leaves every courtyard blank, and the page says so" {
+  text = each("not a save", "")
+  tab = open_save(text)
+  expect messages(tab) == ["Your saved progress couldn't be read."]
+  expect_shown(tab, List.filled(6, Kept {}))
+  tab.click("Add throw")
+  expect messages(tab).is_empty() and tab.stored(:local, "progress.unread") == text
+}
+
+test "a first visit and a sound save get no message" {
+  expect messages(open_game()).is_empty()
+  expect messages(open_game_with([Throw(30, 12, 65)])).is_empty()
+}
+
+test "a double click on Take back is still one click when the message goes and the page moves" {
+  tab = open_save(gate_is_damaged)
+  tab.resize(1280, 800)
+  tab.double_click("Take back")
+  expect messages(tab).is_empty() and throws(tab).is_empty()
+  expect dials(tab) == ["0.50 s", "12°", "65%"]
 }

@@ -22,6 +22,14 @@ pub fn salvage(text: Str) -> Salvage? {
   judge(parts_of(tapes), parts_of(scores))
 }
 
+// What to tell the player about a saved text, given what `salvage` made of it.
+pub fn report(salvaged: Salvage?) -> Text? {
+  found = salvaged else return "Your saved progress couldn't be read."
+  if found.damaged.is_empty() { return none }
+
+  "Some saved progress couldn't be read: {found.damaged.map(puzzle => puzzle.title).join(", ")}."
+}
+
 fn parts_of(section: json.Node) -> Parts {
   match section.value() {
     :missing => Map()
@@ -66,7 +74,10 @@ spec fn score_in(scores: Parts, puzzle: Puzzle) -> Int? {
 
 fn readable<T: Json + Owned>(parts: Parts) -> Map<Text, T> {
   claim every name: Text {
-    identical(result.get(name), if parts.get(name) is some(text) { json.try_decode<T>(text) } else { none })
+    identical(
+      result.get(name),
+      if parts.get(name) is some(text) { json.try_decode<T>(text) } else { none },
+    )
   }
 
   var sound = Map<Text, T>()
