@@ -2,6 +2,7 @@
 import browser
 import math { tau }
 import ../rules/courtyard { height, width }
+import ../rules/label { Area }
 import ../rules/vector { Vector }
 
 // Everything that a ball can hit is outlined in this, and nothing in the backdrop is.
@@ -111,15 +112,24 @@ pub fn Brush.write(self, words: Str, center: Vector, color: Str, size: F64 = 15.
 
 // Words on a rounded label, which is moved if need be to stay in the picture.
 pub fn Brush.caption(self, words: Str, center: Vector, color: Str) {
-  // They're larger in a small picture, so that they can be read on a phone.
-  size = if @pen.canvas.client_width < 600 { 26.0 } else { 15.0 }
-  @set_font(size)
-  half = Vector(@pen.measure_text(words).width / 2 + size * 0.7, size * 0.9)
-  x = center.x.clamp(half.x + 20, width - half.x - 20)
-  y = center.y.clamp(half.y + 4, height - half.y - 4)
-  @box(x - half.x, y - half.y, half.x * 2, half.y * 2, corner: half.y).solid(color)
-  @write(words, Vector(x, y + 1), ink, size: size)
+  @caption_in(Area { center, half: @half_caption(words) }.kept_above(height), words, color)
 }
+
+pub fn Brush.caption_in(self, area: Area, words: Str, color: Str) {
+  Area { center, half } = area
+  @box(center.x - half.x, center.y - half.y, half.x * 2, half.y * 2, corner: half.y).solid(color)
+  @write(words, center + Vector(0, 1), ink, size: @caption_font_size())
+}
+
+// Half the width and height of the label that these words need.
+pub fn Brush.half_caption(self, words: Str) -> Vector {
+  size = @caption_font_size()
+  @set_font(size)
+  Vector(@pen.measure_text(words).width / 2 + size * 0.7, size * 0.9)
+}
+
+// It's larger in a small picture, so that it can be read on a phone.
+fn Brush.caption_font_size(self) -> F64 { if @pen.canvas.client_width < 600 { 26.0 } else { 15.0 } }
 
 fn Brush.set_font(self, size: F64) { @pen.font = "700 {size}px system-ui, sans-serif" }
 

@@ -2,7 +2,7 @@
 import ../colors { color_of }
 import ../rules/aim { Preview, spot_for }
 import ../rules/body { ball_radius, hand }
-import ../rules/courtyard { ground }
+import ../rules/label { beside_aim }
 import ../rules/recording { Recording }
 import ../rules/tape { Throw, loop_ticks, ticks_per_second, time_text }
 import ../rules/vector { Vector }
@@ -19,11 +19,9 @@ pub fn full_aim(brush: Brush, number: Int, draft: Throw, preview: Preview) {
   if preview.contact is some(contact) and preview.path.last() is some(end) {
     brush.circle(end, ball_radius).fill("{color}99")
     brush.circle(end, ball_radius).stroke_dashed(ink, 1.5)
-    brush.caption(
-      "{contact.other.label()}, {time_text(contact.tick)}",
-      Vector(end.x, ground + 34),
-      "#fffaf0",
-    )
+    words = "{contact.other.label()}, {time_text(contact.tick)}"
+    area = beside_aim(brush.half_caption(words), preview.path, contact.spot())
+    brush.caption_in(area, words, "#fffaf0")
   }
 }
 
