@@ -1,5 +1,9 @@
-import test_tabs { BrowserTab }
-import ./helpers { add_throw, color_at, open_game, set_dials }
+import test_tabs { BrowserTab, css, wait }
+import ./helpers { add_throw, color_at, open_game, picture, set_dials }
+import ./rules/puzzles { Puzzle }
+import ./rules/recording { record }
+import ./rules/helpers as rules
+import ./rules/vector { Vector }
 
 with test_tabs
 
@@ -25,4 +29,54 @@ test "the aim's label is up beside the bell, and leaves the bell, the ball and t
 
   tab.type("Angle", "0")
   expect color_at(tab, 187, 118) == "clear"
+}
+
+// Looks along part of the line from the bell to what it works. A link with no gaps would look
+// solid.
+fn link(tab: BrowserTab, bell: Vector, end: Vector) -> Text {
+  wait(200ms)
+  scale = tab.bounding_box(picture).width / 960
+  colors = List.filled_by(22, step => {
+    point = bell + (end - bell) * 0.6 + (end - bell).direction() * F64(step)
+    tab.color_at(picture, point.x * scale, point.y * scale)
+  })
+
+  expect colors.any(color => color.a == 0)
+  if colors.any(color => (color.r, color.g, color.b) == (0xb0, 0x1f, 0xe0)) { return "lit" }
+  if colors.any(color => color.a > 100 and color.b > color.r) { "unlit" } else { "none" }
+}
+
+test "Hoist's link from the bell to the fountain lights up on the way to feeding the pigeon" {
+  set_time_limit(120s)
+  tab = aim_at_hoists_bell()
+  tab.click("Add throw")
+  for (tick, shown) in [(210, "unlit"), (270, "lit"), (360, "unlit")] {
+    tab.type("Moment", "{tick}")
+    expect link(tab, Vector(240, 130), Vector(560, 472)) == shown
+  }
+
+  tab.type("Moment", "599")
+  expect tab.texts(css(".goal")) == ["Fed at 7.08 s, with 3 throws. That's par."]
+}
+
+test "each bell's link is lit from the tick after it's rung, for just two seconds" {
+  set_time_limit(120s)
+  (puzzle, bell, end) = each(
+    (Puzzle.bell, Vector(480, 150), Vector(712, 420)),
+    (Puzzle.fountain, Vector(300, 130), Vector(590, 472)),
+    (Puzzle.hoist, Vector(240, 130), Vector(560, 472)),
+  )
+  ringer = puzzle.solution()[puzzle.par() - 1]
+  contacts = record(puzzle.courtyard(), rules.tape_of([ringer])).contacts
+  rung = contacts.first_where(contact => contact.other == :prop(:bell)) else panic("it missed")
+
+  tab = open_game()
+  tab.resize(1280, 800)
+  tab.click(puzzle.title)
+  add_throw(tab, ringer.tick, ringer.angle, ringer.strength)
+  tab.type("Angle", "-85")
+  for (later, shown) in [(0, "unlit"), (1, "lit"), (120, "lit"), (121, "unlit")] {
+    tab.type("Moment", "{rung.tick + later}")
+    expect (later, link(tab, bell, end)) == (later, shown)
+  }
 }

@@ -129,7 +129,9 @@ pub fn Brush.half_caption(self, words: Str) -> Vector {
 }
 
 // It's larger in a small picture, so that it can be read on a phone.
-fn Brush.caption_font_size(self) -> F64 { if @pen.canvas.client_width < 600 { 26.0 } else { 15.0 } }
+fn Brush.caption_font_size(self) -> F64 {
+  if @pen.canvas.client_width < 600 { 26.0 } else { 15.0 }
+}
 
 fn Brush.set_font(self, size: F64) { @pen.font = "700 {size}px system-ui, sans-serif" }
 

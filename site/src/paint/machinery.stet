@@ -10,6 +10,10 @@ import ./masonry { stone, wood }
 const brass = "#f0b53c"
 
 pub fn paint(brush: Brush, yard: Courtyard, world: World) {
+  if yard.bell is some(bell) {
+    for end in worked_by_bell(yard) { paint_sound(brush, bell.center, end, world.is_on(:bell)) }
+  }
+
   if yard.hoist is some(hoist) { paint_hoist(brush, hoist, world.tick) }
   if yard.fountain is some(fountain) { paint_fountain(brush, fountain, world) }
   if yard.bell is some(bell) { paint_bell(brush, bell, world.bell_ticks_left) }
@@ -46,6 +50,38 @@ fn paint_chain(brush: Brush, from: Vector, gate_x: F64, is_taut: Bool) {
   brush.path(route).stroke(ink, 9)
   brush.path(route).stroke_dashed(color, 3, dash: 5, space: 6)
   for pulley in route[1..3] { brush.circle(pulley, 7).solid(color) }
+}
+
+// The places that the bell's sound is shown going to.
+fn worked_by_bell(yard: Courtyard) -> List<Vector> {
+  var ends = List<Vector>()
+  if yard.gate is some(gate) and gate.trigger == :bell {
+    ends.push(Vector(gate.x - 18, (gate.lintel() + ground) / 2))
+  }
+
+  if yard.fountain is some(fountain) and fountain.trigger == :bell {
+    ends.push(Vector(fountain.x, ground - 8))
+  }
+
+  ends
+}
+
+// Waves of sound show what the bell works, and light up while it does. They're well apart and have
+// no outline, since a ball goes through them.
+fn paint_sound(brush: Brush, bell: Vector, end: Vector, is_lit: Bool) {
+  (radius, sweep, spacing) = (13.0, 1.6, 22.0)
+  way = end - bell
+  start = way.y.atan2(way.x) - sweep / 2
+  for wave in 0..(way.length() / spacing - 1).to_int_clamped(0) {
+    center = end - way.direction() * (F64(wave) * spacing + radius)
+    arc = brush.arc(center, radius, start, sweep)
+    if is_lit {
+      arc.stroke("#ffffffbb", 9)
+      arc.stroke("#b01fe0", 3.5)
+    } else {
+      arc.stroke("#6f6394aa", 2.4)
+    }
+  }
 }
 
 fn paint_basket(brush: Brush, basket: Basket) {
