@@ -1,3 +1,5 @@
+import codec
+import sha256 { Sha256 }
 import ./body { Body, hand }
 import ./contact { Thing }
 import ./courtyard { ground, width }
@@ -228,4 +230,30 @@ test "balls that have settled in a heap make no more contacts" {
   recording = record(Puzzle.gate.courtyard(), tape_of(throws))
   expect recording.frames[599].bodies.count(body => (body.position.x - 290).abs() < 30.0) == 4
   expect recording.contacts.all(contact => contact.tick < 400)
+}
+
+// It covers every contact and flag of ten tapes, and just where each tape leaves everything.
+fn fingerprint(puzzle: Puzzle) -> Text {
+  var hash = Sha256()
+  for seed in 0..10 {
+    tape = if seed < 8 { busy_tape(puzzle, seed) } else { crowded_tape(puzzle, seed) }
+    (before, after) =
+      (record(puzzle.courtyard(), tape.previous()), record(puzzle.courtyard(), tape))
+    for it in after.contacts {
+      hash.add("{it.tick} {it.description()} {it.x} {it.y} {it.speed}")
+    }
+
+    for body in after.frames[599].bodies { hash.add("{body.position.x} {body.position.y}") }
+    hash.add("{first_departure(before.contacts, after.contacts)?.contact.tick else -1}")
+  }
+
+  codec.hex(hash.digest()[..6])
+}
+
+// A saved tape is only its throws, so any change to the physics would spoil players' solutions.
+test "tapes play as they always have" {
+  set_time_limit(120s)
+  expect Puzzle.all.map(fingerprint) == [
+    "748cb2734634", "79310192b5d7", "a65db46e70e9", "ede530e17df7", "b971b11e6365", "7a0426c79c97",
+  ]
 }
