@@ -1,11 +1,11 @@
 // A whole loop, worked out ahead so that it can be played, scrubbed and compared.
 import ./contact { Contact }
 import ./courtyard { Courtyard }
-import ./tape { Tape, Throw, loop_ticks }
+import ./tape { Tape, Throw, last_tick, loop_ticks }
 import ./world { World, copies_of_ball }
 
-// `frames[tick]` is the courtyard as that tick begins.
-pub data Recording { frames: List<World>, contacts: List<Contact> }
+// `frames[tick]` is the courtyard as that tick begins, and `ending` is as the last one leaves it.
+pub data Recording { frames: List<World>, ending: World, contacts: List<Contact> }
 
 pub fn record(yard: Courtyard, tape: Tape) -> Recording {
   claim result.frames.size == loop_ticks
@@ -14,6 +14,7 @@ pub fn record(yard: Courtyard, tape: Tape) -> Recording {
     identical(result.frames[tick], result.frames[tick - 1].one_tick_on(yard, tape))
   }
 
+  claim identical(result.ending, result.frames[loop_ticks - 1].one_tick_on(yard, tape))
   claim every frame in result.frames { has_just_the_thrown_balls(frame, tape) }
 
   // It has just the contacts that each tick found, in the same order and under that tick.
@@ -35,7 +36,7 @@ pub fn record(yard: Courtyard, tape: Tape) -> Recording {
     contacts.append(found)
   }
 
-  Recording { frames, contacts }
+  Recording { frames, ending: world, contacts }
 }
 
 // No ball is early, late, doubled or lost, and there's none that nobody threw.
@@ -58,6 +59,11 @@ proof fn ticks_stay_apart(earlier: [Contact], latest: [Contact], now: Int) {
     contacts_at(tick, earlier + latest)
       == if tick == now { latest } else { contacts_at(tick, earlier) }
   }
+}
+
+// The courtyard as this tick leaves it.
+pub fn Recording.after(self, tick: Int) -> read World {
+  if tick == last_tick { @ending } else { @frames[tick + 1] }
 }
 
 // The tick at which the pigeon gets the roll, if it does.

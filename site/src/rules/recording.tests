@@ -31,6 +31,14 @@ test "a level throw lands when and where a calculation by hand says" {
   expect (first.tick, first.x, first.speed) == (145, 221, 531)
 }
 
+test "a recording has what each tick leaves, even the last" {
+  recording = record(plain_yard, tape_of([Throw(599, 0, 20)]))
+  expect [0, 598, 599].map(tick => recording.after(tick).tick) == [1, 599, 600]
+  expect recording.after(598).body(:ball(1)) is none
+  expect recording.after(599).body(:ball(1)) is not none
+  expect recording.after(599).felt_by(:roll) == [:prop(:pillar)]
+}
+
 test "a ball that has settled makes no more contacts" {
   recording = record(plain_yard, tape_of([Throw { tick: 0, angle: -80, strength: 10 }]))
   expect recording.contacts.size == 4 and recording.contacts[3].tick < 130

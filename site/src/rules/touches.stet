@@ -13,22 +13,31 @@ pub type Touches {
   before: List<(Thing, Thing)> = [],
   now: List<(Thing, Thing)> = [],
   tick: Int = 0,
+  felt: List<(Thing, Thing)> = [],
   pub readonly contacts: List<Contact> = [],
 }
 
 // `resting` has the pairs that are touching from the start, which make no contact.
 pub fn Touches.new(take resting: List<(Thing, Thing)>) -> Touches { Touches { now: resting } }
 
-// Forgets the contacts of the tick before.
+// Forgets the contacts of the tick before, and what was felt in it.
 pub fn Touches.begin_tick(edit self, tick: Int) {
   @tick = tick
   @contacts.clear()
+  @felt.clear()
 }
 
 // A pair that isn't noted during a step has parted.
 pub fn Touches.begin_step(edit self) { @before = replace(edit @now, []) }
 
 pub fn Touches.is_touched(self, thing: Thing) -> Bool { @now.any(pair => pair.1 == thing) }
+
+// All that this thing has felt during the tick, whether or not it made a contact.
+pub fn Touches.felt_by(self, thing: Thing) -> List<Thing> {
+  @felt
+    .filter(pair => pair.0 == thing or pair.1 == thing)
+    .map(pair => if pair.0 == thing { pair.1 } else { pair.0 })
+}
 
 // Returns true if this is the start of a contact.
 pub fn Touches.note(edit self, body: Body, other: Thing, gap: Gap) -> Bool {
@@ -39,6 +48,14 @@ pub fn Touches.note(edit self, body: Body, other: Thing, gap: Gap) -> Bool {
   is_new = gap.distance < 0.0 and (not was_touching or @is_fresh_knock(body, other, gap))
   if is_new or was_touching { @now.push(pair) }
   if is_new { @contacts.push(contact_of(@tick, body, other, gap)) }
+
+  is_felt = match other {
+    :prop(:pigeon) => is_new  // It isn't solid, and ignores a ball that's lying at its feet.
+    :prop(:basket) => is_new or was_touching  // It's held down until they've parted.
+    else => gap.distance < 0.0
+  }
+
+  if is_felt and not @felt.has(pair) { @felt.push(pair) }
   is_new
 }
 

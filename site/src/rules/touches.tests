@@ -126,3 +126,26 @@ test "two things make contact when they overlap, and again only after they've pa
   expect beginnings([0.5, -0.1, -0.1, 0.9, -0.1, 1.1, -0.1])
     == [false, true, false, false, false, false, true]
 }
+
+// Says whether a ball feels this thing in each tick, which has one step at the given distance.
+fn feelings(other: Thing, distances: [F64]) -> List<Bool> {
+  ball = Body { thing: :ball(2), position: Vector {} }
+  var touches = Touches([]), found = List<Bool>()
+  for tick, distance in distances {
+    touches.begin_tick(tick)
+    touches.begin_step()
+    _ = touches.note(ball, other, Gap { distance, normal: Vector(-1, 0) })
+    expect touches.felt_by(other).has(ball.thing) == touches.felt_by(ball.thing).has(other)
+    found.push(touches.felt_by(ball.thing) == [other])
+  }
+
+  found
+}
+
+test "any push is felt, the basket feels what holds it, and the pigeon feels only a contact" {
+  distances = [0.5, -0.1, -0.1, 0.9, 1.1]
+  expect feelings(each(Thing.ball(1), :prop(:gate), :prop(:fountain)), distances)
+    == [false, true, true, false, false]
+  expect feelings(:prop(:basket), distances) == [false, true, true, true, false]
+  expect feelings(:prop(:pigeon), distances) == [false, true, false, false, false]
+}

@@ -42,6 +42,9 @@ pub fn World.is_on(self, trigger: Trigger) -> Bool {
   }
 }
 
+// What touched this thing in the tick that has just been played.
+pub fn World.felt_by(self, thing: Thing) -> List<Thing> { @touches.felt_by(thing) }
+
 // Plays one tick, and returns the contacts that began in it.
 pub fn World.advance(edit self, yard: Courtyard, tape: Tape) -> List<Contact> {
   claim identical(self, (old self).one_tick_on(yard, tape))
