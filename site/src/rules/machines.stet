@@ -1,5 +1,6 @@
 // The parts of a courtyard that move, and the triggers that work them.
 import math { tau }
+import ./contact { Thing }
 import ./courtyard { ground }
 import ./fixture { Fixture, Shape }
 import ./tape { loop_ticks, ticks_per_second }
@@ -7,6 +8,10 @@ import ./vector { Vector }
 
 // A basket is on while anything lies in it, and a bell for a while after it's rung.
 pub type Trigger = basket | bell
+
+pub fn Trigger.thing(self) -> Thing {
+  :prop(if self == :basket { :basket } else { :bell })
+}
 
 pub const bell_ticks = 2 * ticks_per_second
 

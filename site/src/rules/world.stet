@@ -42,6 +42,13 @@ pub fn World.is_on(self, trigger: Trigger) -> Bool {
   }
 }
 
+pub fn World.is_fountain_on(self, yard: Courtyard) -> Bool { @jet(yard) is not none }
+
+// The same courtyard, but with this version of one of its bodies.
+pub fn World.with_body(self, body: Body) -> World {
+  World { ..self, bodies: @bodies.map(own => if own.thing == body.thing { body } else { own }) }
+}
+
 // What touched this thing in the tick that has just been played.
 pub fn World.felt_by(self, thing: Thing) -> List<Thing> { @touches.felt_by(thing) }
 
