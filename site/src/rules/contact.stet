@@ -42,9 +42,10 @@ pub fn Contact.is_feeding(self) -> Bool { @mover == :roll and @other == :prop(:p
 
 // Names both things, as in "Ball 2 hits the roll".
 pub fn Contact.description(self) -> Text {
-  sentence = "{@mover.label()} {verb(@mover, @other)} {@other.label()}"
-  "{sentence[..1].upper_ascii()}{sentence[1..]}"
+  capitalized("{@mover.label()} {verb(@mover, @other)} {@other.label()}")
 }
+
+pub fn capitalized(sentence: Str) -> Text { "{sentence[..1].upper_ascii()}{sentence[1..]}" }
 
 table verb(mover: Thing, other: Thing) -> Str {
   :roll | :prop(:pigeon)   => "reaches"
