@@ -16,21 +16,34 @@ pub fn explain(newest: Thing, differences: [Difference]) -> List<Line> {
   var waiting = differences.sorted_by(difference => difference.tick)
   var lines = List<Line>()
   while not waiting.is_empty() {
-    // One thing may change another in the very tick that it's changed, and then it has to go first.
-    tick = waiting[0].tick
-    ready = waiting.find_where(it => it.tick == tick and first_cause(it, newest, lines) is not none)
-    next = waiting.remove(ready else 0)
-
-    // Whatever the way, it's the newest ball that made the difference.
-    cause = first_cause(next, newest, lines) else newest
-    lines.push(Line { tick, thing: next.thing, cause })
+    next = waiting.remove(next_in_turn(waiting, newest, lines))
+    lines.push(Line { tick: next.tick, thing: next.thing, cause: cause_of(next, newest, lines) })
   }
 
   lines
 }
 
-// Of the suspects that have changed so far, the one that changed first.
-fn first_cause(difference: Difference, newest: Thing, lines: [Line]) -> Thing? {
-  if difference.suspects.has(newest) { return newest }
-  lines.first_where(line => difference.suspects.has(line.thing))?.thing
+// One thing may change another in the very tick that it's changed, and then it has to go first.
+fn next_in_turn(waiting: [Difference], newest: Thing, lines: [Line]) -> Int {
+  tick = waiting[0].tick
+  waiting.find_where(
+    it => it.tick == tick and first_changed(it.suspects, newest, lines) is not none
+  )
+    else waiting.find_where(
+      it => it.tick == tick and first_changed(it.further, newest, lines) is not none
+    )
+    else 0
+}
+
+// Even if the way can't be traced, it's the newest ball that made the difference.
+fn cause_of(difference: Difference, newest: Thing, lines: [Line]) -> Thing {
+  first_changed(difference.suspects, newest, lines)
+    else first_changed(difference.further, newest, lines)
+    else newest
+}
+
+// Of the things that have changed so far, the one that changed first.
+fn first_changed(things: [Thing], newest: Thing, lines: [Line]) -> Thing? {
+  if things.has(newest) { return newest }
+  lines.first_where(line => things.has(line.thing))?.thing
 }

@@ -63,6 +63,26 @@ test "a hit that moves nothing has no line, and one on the last tick has" {
     == ["9.98 s: Ball 2 changes ball 1"]
 }
 
+// Ball 2 lies on ball 4, which is against the pillar. Ball 1 hit ball 4 in the last loop.
+test "a push that's passed on by a ball that doesn't move is put down to what pushed that ball" {
+  throws = [
+    Throw(173, -67, 36), Throw(370, -65, 40), Throw(283, 26, 79), Throw(182, -27, 67),
+    Throw(105, -40, 46),
+  ]
+  expect texts(:fountain, throws)
+    == ["5.32 s: Ball 5 changes ball 1", "8.88 s: Ball 1 changes ball 2"]
+}
+
+// Balls 1, 2 and 3 lie in a row against the pillar, and ball 7 lands on ball 3.
+test "such a push goes down a row of balls in order" {
+  throws = [
+    Throw(30, 24, 37), Throw(60, 48, 78), Throw(104, -1, 33), Throw(12, -49, 56),
+    Throw(38, -65, 49), Throw(392, -62, 89), Throw(443, -31, 82),
+  ]
+  expect texts(:fountain, throws)[..2]
+    == ["7.75 s: Ball 7 changes ball 2", "7.75 s: Ball 2 changes ball 1"]
+}
+
 // Each is a ball's number, its tick, and the balls that touch it. Ball 8 is the newest.
 fn causes_among(balls: [(Int, Int, List<Int>)]) -> List<Text> {
   found = balls.map(((number, tick, touching)) => Difference {

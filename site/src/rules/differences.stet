@@ -7,8 +7,9 @@ import ./tape { Tape, loop_ticks }
 import ./world { World }
 
 // `tick` is the first that leaves the thing different. `suspects` are all that acted on it then, in
-// either loop, whether or not they had changed.
-pub data Difference { thing: Thing, tick: Int, suspects: List<Thing> }
+// either loop, whether or not they had changed. `further` are those that acted on any body among
+// the suspects, since one that's wedged can pass a push on without moving.
+pub data Difference { thing: Thing, tick: Int, suspects: List<Thing>, further: List<Thing> = [] }
 
 // `now` is the loop that `tape` makes, and `before` is the one without its newest throw.
 pub fn differences(
@@ -27,7 +28,10 @@ pub fn differences(
 
     tick = first else continue
     suspects = suspects_for(thing, yard, before.after(tick), now.after(tick))
-    found.push(Difference { thing, tick, suspects })
+    further = suspects
+      .filter(suspect => suspect is not :prop(_))
+      .flat_map(body => suspects_for(body, yard, before.after(tick), now.after(tick)))
+    found.push(Difference { thing, tick, suspects, further })
   }
 
   found
