@@ -36,24 +36,34 @@ h2 { margin: 0; font-size: 1.15rem }
   display: grid;
   grid-template:
     "screen controls" auto
-    "screen contacts" 1fr
-    "timeline contacts" auto / minmax(0, 1fr) 370px;
+    "screen lists" 1fr
+    "timeline lists" auto / minmax(0, 1fr) 370px;
   gap: 12px;
   margin: 0;
   padding: 0;
 }
 
-.deck > section { min-width: 0; border-radius: 12px; background: var(--panel) }
+.deck section { min-width: 0; border-radius: 12px; background: var(--panel) }
 
 .screen { grid-area: screen; overflow: hidden }
 .controls { grid-area: controls }
 .timeline { grid-area: timeline }
-.contacts { grid-area: contacts }
+
+/* The lists share the room beside the picture and the timeline, and never stretch those. */
+.lists {
+  grid-area: lists;
+  display: flex;
+  flex-direction: column;
+  gap: 12px;
+  min-height: 320px;
+  contain: size;
+}
 
 .award { display: flex; color: var(--fed) }
 .award.star svg { color: var(--amber); fill: var(--amber) }
 
 @media (width < 980px) {
   .game { padding-inline: 8px }
-  .deck { grid-template: "screen" "controls" "timeline" "contacts" / minmax(0, 1fr) }
+  .deck { grid-template: "screen" "controls" "timeline" "lists" / minmax(0, 1fr) }
+  .lists { contain: none }
 }

@@ -4,6 +4,7 @@ import widgets/dialog
 import widgets/tabs
 import widgets/toasts
 import widgets/tooltips
+import ./change_list { ChangeList }
 import ./contact_list { ContactList }
 import ./controls { Controls }
 import ./damage_notice { DamageNotice }
@@ -47,7 +48,10 @@ view Page() {
       </section>
       <Controls/>
       <Timeline/>
-      <ContactList/>
+      <div class="lists">
+        <ChangeList/>
+        <ContactList/>
+      </div>
     </tabs.Panel>
     <dialog.ConfirmDialog/>
     <toasts.ToastList/>

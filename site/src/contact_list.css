@@ -2,7 +2,8 @@
 .contacts {
   display: flex;
   flex-direction: column;
-  min-height: 320px;
+  flex: 1;
+  min-height: 170px;
   overflow: hidden;
   contain: size;
 }
@@ -21,3 +22,7 @@ h2 { margin-inline-end: auto }
 .first-departure { color: var(--amber); font-weight: 700 }
 .words-repeated { color: var(--muted-foreground) }
 .words-spoiled { color: var(--muted-foreground); text-decoration: line-through }
+
+@media (width < 980px) {
+  .contacts { min-height: 320px }
+}

@@ -46,6 +46,7 @@ pub fn add_throw(tab: BrowserTab, tick: Int, angle: Int, strength: Int) {
 
 pub fn dials(tab: BrowserTab) -> List<Text> { tab.texts(css(".reading")) }
 pub fn throws(tab: BrowserTab) -> List<Text> { tab.texts(css(".throw")) }
+pub fn lines(tab: BrowserTab) -> List<Text> { tab.texts(css(".changes li")) }
 pub fn counter(tab: BrowserTab) -> Text { tab.texts(role(:timer))[0] }
 
 // In the first courtyard every one of these balls makes contacts, and the last spoils a win.
@@ -64,6 +65,18 @@ pub fn open_game_with(made: [Throw]) -> BrowserTab {
   tab = open_game()
   tab.store(:local, "progress", `{"tapes":{"pillar":` + json.encode(tape_of(made)) + "}}")
   tab
+}
+
+pub fn open_courtyard(puzzle: Puzzle, made: [Throw]) -> BrowserTab {
+  tab = open_game()
+  tab.click(puzzle.title)
+  for throw in made { add_throw(tab, throw.tick, throw.angle, throw.strength) }
+  tab
+}
+
+// The third ball rings the bell, and so the fountain lifts the roll over the wall to the pigeon.
+pub fn open_hoist() -> BrowserTab {
+  open_courtyard(:hoist, [Throw(30, 45, 19), Throw(180, 24, 43), Throw(200, 54, 66)])
 }
 
 // These two give what the rules work out, which is what the page has to show.
