@@ -7,6 +7,7 @@
   --panel: #25211f;
   --fed: #8fe3a8;
   --amber: #ffc65c;
+  --followed: #6fe0ff;
 }
 
 .game {

@@ -12,4 +12,23 @@ ol {
   font-variant-numeric: tabular-nums;
 }
 
-li { padding: 2px 14px }
+button {
+  display: block;
+  width: 100%;
+  padding: 2px 14px 2px 11px;
+  border-inline-start: 3px solid transparent;
+  border-radius: 0;
+  outline-offset: -2px;
+  text-align: start;
+}
+
+button:hover { background: #ffffff12 }
+
+.time { color: var(--amber); text-decoration: underline; text-underline-offset: 2px }
+
+button.in-chain { border-color: var(--followed); background: #1d3a48 }
+button[aria-current="true"] { background: #25566d; font-weight: 700 }
+
+@media (pointer: coarse) {
+  button { padding-block: 8px }
+}

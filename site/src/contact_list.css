@@ -13,6 +13,9 @@ h2 { margin-inline-end: auto }
 
 .tally { color: var(--muted-foreground); font-size: 0.75rem }
 
+.showing { display: flex; justify-content: space-between; margin: 0; padding: 0 14px; font-size: 0.8rem }
+.showing span { color: var(--followed) }
+
 .rows { min-height: 0; margin: 0; border: 0; border-radius: 0; --row-background: var(--panel) }
 .rows :global(table) { font-size: 0.8rem; font-variant-numeric: tabular-nums }
 .rows :global(:is(th, td)) { padding-inline: 6px }

@@ -1,6 +1,7 @@
 // The timeline's marks in words, where none can hide behind another.
 import fields
 import extra/data_table
+import ./following
 import ./game
 import ./player
 import ./rules/tape { time_text }
@@ -34,14 +35,13 @@ pub view ContactList() {
     data_table.column("contact", "Contact", sortable: false, cell_class: "wrap"),
     data_table.column("change", "Change", sortable: false, width: 80),
   ]
-  live table = data_table.table(
-    rows(game.marks, game.departure),
-    row => "{row.number}",
-    @columns,
-    is_paged: false,
-  )
+  live thing = following.line?.thing
+  live shown =
+    game.marks.filter(mark => @thing is not some(it) or mark.contact.involves_any_part_of(it))
+  live table =
+    data_table.table(rows(@shown, game.departure), row => "{row.number}", @columns, is_paged: false)
 
-  <section class="contacts">
+  <section class="contacts" tabindex="-1">
     <header>
       <h2>"Contacts"</h2>
       for change in Change.all {
@@ -50,10 +50,24 @@ pub view ContactList() {
         </span>
       }
     </header>
+    if @thing is not none {
+      <p class="showing">
+        <span role="status">"Showing {@shown.size} of {game.marks.size}"</span>
+        <button class="link" on.click={following.show_all()}>"Show all"</button>
+      </p>
+    }
+    // The key scrolls each thing's rows to their start.
     <data_table.Table
+      key={@thing?.label() else ""}
       table={@table}
       label="Contacts"
-      empty="Nothing has touched anything yet."
+      empty={
+        if @thing is some(it) {
+          "Nothing makes contact with {it.label()} in either loop."
+        } else {
+          "Nothing has touched anything yet."
+        }
+      }
       cards={false}
       class="rows"
     >

@@ -47,3 +47,16 @@ fn first_changed(things: [Thing], newest: Thing, lines: [Line]) -> Thing? {
   if things.has(newest) { return newest }
   lines.first_where(line => things.has(line.thing))?.thing
 }
+
+// This thing's line, its cause's line, and so on back to the newest ball.
+pub fn chain_to(thing: Thing, lines: [Line]) -> List<Line> {
+  var chain = List<Line>(), wanted = thing
+  for line in reverse lines {
+    if line.thing == wanted {
+      chain.push(line)
+      wanted = line.cause
+    }
+  }
+
+  chain
+}

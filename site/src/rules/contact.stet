@@ -38,6 +38,11 @@ pub data Contact { tick: Int, mover: Thing, other: Thing, x: Int, y: Int, speed:
 pub fn Contact.spot(self) -> Vector { Vector(F64(@x), F64(@y)) }
 pub fn Contact.involves(self, thing: Thing) -> Bool { @mover == thing or @other == thing }
 
+// A player counts the basket's sides as part of it.
+pub fn Contact.involves_any_part_of(self, thing: Thing) -> Bool {
+  @involves(thing) or (thing == :prop(:basket) and @involves(:prop(:basket_side)))
+}
+
 pub fn Contact.is_feeding(self) -> Bool { @mover == :roll and @other == :prop(:pigeon) }
 
 // Names both things, as in "Ball 2 hits the roll".
