@@ -1,11 +1,13 @@
 // The picture of the courtyard. The backdrop has a canvas of its own, behind all that moves.
 import browser
+import ./following
 import ./game
 import ./gesture
 import ./paint/backdrop
 import ./paint/brush { Brush }
 import ./paint/echoes
 import ./paint/guides
+import ./paint/rings
 import ./paint/scene
 import ./player
 
@@ -39,6 +41,10 @@ fn animate(canvas: HTMLCanvasElement) {
 
 fn paint(brush: Brush) {
   scene.paint(brush, game.yard, game.tape, game.this_loop, player.tick)
+  if following.line is some(line) {
+    rings.paint(brush, game.yard, game.this_loop.frames[player.tick], line)
+  }
+
   if player.motion == :rewinding { return echoes.rewind_streaks(brush, player.tick) }
 
   echoes.ghosts(brush, game.last_loop.frames[player.tick], game.this_loop.frames[player.tick])

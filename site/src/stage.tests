@@ -1,8 +1,10 @@
 import test_tabs { BrowserTab, css, wait }
-import ./helpers { add_throw, color_at, open_game, picture, set_dials }
+import ./helpers { add_throw, color_at, open_courtyard, open_game, open_hoist, picture, set_dials }
+import ./rules/contact { Thing }
 import ./rules/puzzles { Puzzle }
 import ./rules/recording { record }
 import ./rules/helpers as rules
+import ./rules/tape { Throw }
 import ./rules/vector { Vector }
 
 with test_tabs
@@ -79,4 +81,59 @@ test "each bell's link is lit from the tick after it's rung, for just two second
     tab.type("Moment", "{rung.tick + later}")
     expect (later, link(tab, bell, end)) == (later, shown)
   }
+}
+
+// Looks along part of a circle, since a cause's ring has gaps.
+fn has_ring(tab: BrowserTab, center: Vector, radius: F64) -> Bool {
+  wait(200ms)
+  scale = tab.bounding_box(picture).width / 960
+  [0.0, -4.0, -8.0, 4.0].any(along => {
+    point = center + Vector.at_angle(180 + (along / radius).to_degrees()) * radius
+    color = tab.color_at(picture, point.x * scale, point.y * scale)
+    (color.r, color.g, color.b) == (0x6f, 0xe0, 0xff)
+  })
+}
+
+fn place_in_hoist(thing: Thing, tick: Int) -> Vector {
+  played = record(Puzzle.hoist.courtyard(), rules.tape_of(Puzzle.hoist.solution()))
+  played.frames[tick].body(thing)?.position else panic("it isn't there")
+}
+
+test "the picture rings a chosen line's thing and its cause, wherever the tape is" {
+  set_time_limit(120s)
+  tab = open_hoist()
+  tab.resize(1280, 800)
+  tab.click("4.18 s: The fountain changes the roll")
+  expect has_ring(tab, place_in_hoist(:roll, 251), 24) and has_ring(tab, Vector(560, 426), 62)
+  expect not has_ring(tab, Vector(240, 130), 50) and not has_ring(tab, Vector(240, 130), 43)
+
+  // This aims, too.
+  tab.type("Moment", "300")
+  expect has_ring(tab, place_in_hoist(:roll, 300), 24) and has_ring(tab, Vector(560, 426), 62)
+  tab.type("Moment", "500")
+  expect has_ring(tab, Vector(857, 469), 24)
+
+  tab.click("3.70 s: Ball 3 changes the bell")
+  tab.type("Moment", "250")
+  expect has_ring(tab, Vector(240, 130), 43) and has_ring(tab, place_in_hoist(:ball(3), 250), 26)
+  expect not has_ring(tab, Vector(560, 426), 62)
+
+  tab.click("Show all")
+  expect not has_ring(tab, Vector(240, 130), 43)
+}
+
+test "the basket, the gate and the pigeon are ringed where they stand" {
+  tab = open_courtyard(:gate, [Throw(150, 12, 62), Throw(30, 45, 31)])
+  tab.resize(1280, 800)
+  tab.click("1.55 s: The basket changes the gate")
+  expect has_ring(tab, Vector(290, 452), 56) and has_ring(tab, Vector(690, 426), 27)
+  tab.click("4.00 s: The roll changes the pigeon")
+  expect has_ring(tab, Vector(850, 454), 39)
+}
+
+test "balls that are only just being thrown are ringed at the hand" {
+  tab = open_courtyard(:pillar, [Throw(599, 0, 50), Throw(599, 10, 50)])
+  tab.resize(1280, 800)
+  tab.click("9.98 s: Ball 2 changes ball 1")
+  expect has_ring(tab, Vector(92, 268), 19) and has_ring(tab, Vector(92, 268), 26)
 }

@@ -9,12 +9,15 @@ import ./brush { Brush, ink }
 const feathers = "#9aa5bd"
 const dark_feathers = "#5d6784"
 
+// Where the roll lies while it's being eaten, measured from the pigeon's feet.
+pub const meal = Vector(-38, -11)
+
 pub fn paint(brush: Brush, x: F64, pigeon: Pigeon, tick: Int) {
   brush.placed(Vector(x, ground), () => {
     brush.oval(2, 4, 22, 3).fill("#3b2a2c66")
     match pigeon {
       :hungry => longing(brush, F64(tick))
-      :startled(since) => fluttering(brush, F64(tick - since))
+      :startled(since) => fluttering(brush, F64(tick - since), altitude(pigeon, tick))
       :fed(since) => feasting(brush, F64(tick - since))
     }
   })
@@ -32,16 +35,20 @@ fn longing(brush: Brush, ticks: F64) {
   })
 }
 
-fn fluttering(brush: Brush, ticks: F64) {
-  altitude = 85 * max((pi * ticks / F64(flutter_ticks)).sin(), 0.0).sqrt()
-  brush.placed(Vector(0, -altitude), tilt: 0.25, () => {
+pub fn altitude(pigeon: Pigeon, tick: Int) -> F64 {
+  :startled(since) = pigeon else return 0.0
+  85 * max((pi * F64(tick - since) / F64(flutter_ticks)).sin(), 0.0).sqrt()
+}
+
+fn fluttering(brush: Brush, ticks: F64, rise: F64) {
+  brush.placed(Vector(0, -rise), tilt: 0.25, () => {
     figure(brush, head: Vector(-15, -42), wing_tilt: -0.6 + (ticks * 0.9).sin() * 0.9)
     brush.write("!", Vector(-18, -64), ink, size: 20)
   })
 }
 
 fn feasting(brush: Brush, ticks: F64) {
-  brush.placed(Vector(-38, -11), () => bodies.roll(brush, share_left: max(0.9 - ticks / 900, 0.7)))
+  brush.placed(meal, () => bodies.roll(brush, share_left: max(0.9 - ticks / 900, 0.7)))
   peck = (ticks / 7).sin().abs()
   figure(brush, head: Vector(-15 - peck * 8, -39 + peck * 15))
   for index in 0..3 {
