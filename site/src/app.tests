@@ -46,6 +46,7 @@ test "a swipe that scrolls a phone changes nothing, wherever it starts outside t
     ".buttons .primary",
     ".departure button",
     ".ruler .track",
+    "[aria-label='Pigeon'] .track",
     "[aria-label='Roll'] .track",
     "[aria-label='Ball 1'] .track",
     ".mark",

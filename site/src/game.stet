@@ -3,6 +3,7 @@
 import storage
 import ./player
 import ./rules/aim { preview }
+import ./rules/bars { bars_for }
 import ./rules/causes { explain }
 import ./rules/differences { differences }
 import ./rules/puzzles { Puzzle }
@@ -29,6 +30,7 @@ pub live last_loop = record(@yard, @tape.previous())
 pub live marks = timeline.marks(@last_loop.contacts, @this_loop.contacts)
 pub live departure = timeline.first_departure(@last_loop.contacts, @this_loop.contacts)
 pub live lines = explain(:ball(@loop_number), differences(@yard, @tape, @last_loop, @this_loop))
+pub live bars = bars_for(@yard, @last_loop, @this_loop)
 pub live forecast = preview(@yard, @tape, @this_loop, @draft)
 
 // Loop 0 has no throws, and ball 3 is the one that loop 3 added.

@@ -80,6 +80,37 @@
   font-weight: 700;
 }
 
+.lane-gate { --color: #8fc7d1 }
+.lane-fountain { --color: #4db4dc }
+.lane-pigeon { --color: #b4bdd2 }
+
+.stretch {
+  position: absolute;
+  inset-block: 2px;
+  min-width: 3px;
+  border-radius: 2px;
+  background: var(--color);
+}
+
+.stretch-open { background: color-mix(in srgb, var(--color) 22%, transparent) }
+.stretch-fed { --color: var(--fed) }
+
+.stretch-startled {
+  --color: #ff9b57;
+  background: repeating-linear-gradient(120deg, var(--color) 0 3px, #5c3014 3px 6px);
+}
+
+.stretch svg { display: block; width: 100%; height: 100%; fill: var(--color) }
+
+.outline { border: 1px dashed var(--color); background: none }
+.outline.stretch-startled { border-style: dotted }
+.outline svg { fill: none; stroke: var(--color); opacity: 0.6 }
+.outline polygon { vector-effect: non-scaling-stroke }
+
+/* The outlines go below the bars, so that neither hides the other or its tooltip. */
+.two-rows .stretch { inset-block: 1px 42% }
+.two-rows .outline { inset-block: 62% 0 }
+
 .overlay { position: absolute; inset: 0 0 0 var(--names); pointer-events: none }
 .flag, .playhead { position: absolute; bottom: 0; width: 2px; margin-left: -1px }
 .playhead { top: 22px; background: #ffffffcc }

@@ -1,9 +1,12 @@
 // The timeline's lanes. The roll and each ball have one, with a mark for each of their contacts.
+// The gate, the fountain and the pigeon have bars instead.
 import icons { Icon }
 import ./colors { color_of }
 import ./game
 import ./player
-import ./rules/contact { Thing }
+import ./rules/bars { Bar }
+import ./rules/contact { Prop, Thing }
+import ./rules/machines { gate_ticks }
 import ./rules/tape { Throw, Tick, last_tick, loop_ticks, ticks_per_second, time_text }
 import ./rules/timeline { Mark }
 
@@ -12,6 +15,9 @@ fn percent(tick: Int) -> F64 { F64(tick) * 100 / F64(loop_ticks) }
 pub view Lanes() {
   <div class="lanes">
     <Ruler/>
+    if game.yard.gate is not none { <BarLane prop={:gate} name="Gate"/> }
+    if game.yard.fountain is not none { <BarLane prop={:fountain} name="Fountain"/> }
+    <BarLane prop={:pigeon} name="Pigeon"/>
     <Lane thing={:roll} name="Roll" throw={none}/>
     for index, throw in game.tape.throws key index {
       <Lane thing={:ball(index + 1)} name="Ball {index + 1}" throw={throw}/>
@@ -48,6 +54,52 @@ view Lane(thing: Thing, name: Str, throw: Throw?) {
       }
     </Track>
   </div>
+}
+
+view BarLane(prop: Prop, name: Str) {
+  own = game.bars.filter(bar => bar.activity.prop == prop)
+
+  <div
+    class="lane lane-{prop.name}"
+    class.two-rows={own.any(bar => bar.is_outline) and own.any(bar => not bar.is_outline)}
+    role="group"
+    aria-label={name}
+  >
+    <span class="name"><b>{name}</b></span>
+    <Track on.pick={player.pause_at(value)}>
+      for index, bar in own key index { <ActivityBar bar={bar}/> }
+    </Track>
+  </div>
+}
+
+view ActivityBar(bar: Bar) {
+  levels = bar.stretch.levels
+
+  <span
+    class="stretch stretch-{bar.activity.name}"
+    class.outline={bar.is_outline}
+    role="img"
+    aria-label={bar.text()}
+    data-tip={bar.text()}
+    style.left="{percent(bar.stretch.start)}%"
+    style.width="{percent(levels.size)}%"
+  >
+    if bar.activity == :open {
+      <svg viewBox="0 0 {levels.size} {gate_ticks}" preserveAspectRatio="none" aria-hidden="true">
+        <polygon points={skyline(levels)}/>
+      </svg>
+    }
+  </span>
+}
+
+// The corners of a shape that's as high as the gate is at each tick.
+fn skyline(lifts: [Int]) -> Text {
+  var corners = "0,{gate_ticks}"
+  for index, lift in lifts {
+    corners.add(" {index},{gate_ticks - lift} {index + 1},{gate_ticks - lift}")
+  }
+
+  "{corners} {lifts.size},{gate_ticks}"
 }
 
 view NextLane() {

@@ -1,9 +1,11 @@
 import test_tabs { BrowserTab, css, role, wait }
 import ./helpers {
-  add_throw, counter, dials, full_tape, marks_of, open_game, open_game_with, open_phone, throws,
+  add_throw, counter, dials, full_tape, marks_of, open_courtyard, open_game, open_game_with,
+  open_hoist, open_phone, throws,
 }
 import ./rules/contact { Thing }
-import ./rules/tape { time_text }
+import ./rules/puzzles { Puzzle }
+import ./rules/tape { Throw, time_text }
 
 with test_tabs
 
@@ -171,4 +173,99 @@ test "on a full tape, every launch is at its tick, and the flag is on the eighth
   expect departure(tab) == "First departs from loop 7 at 6.83 s: Ball 8 hits ball 1"
   expect tab.texts(css(".flag")) == ["Ball 8 hits ball 1"]
   expect tick_under(tab, css(".flag")) == 410.0
+}
+
+fn names(tab: BrowserTab) -> List<Text> { tab.texts(css(".name b")) }
+
+// Each bar's spoken name, which is its tooltip too, and the ticks that it's drawn between.
+fn bars(tab: BrowserTab) -> List<Text> {
+  var found = List<Text>()
+  for lane in ["Gate", "Fountain", "Pigeon"] {
+    all = ".lane[aria-label='{lane}'] .stretch"
+    for index in 1..=tab.count(css(all)) {
+      bar = css("{all}:nth-child({index})")
+      words = tab.name_of(bar)
+      expect tab.attribute(bar, "data-tip") == words
+      expect tab.count(css("{all}.outline:nth-child({index})"))
+        == (if words.ends_with("(last loop)") { 1 } else { 0 })
+      found.push("{words}: {tick_under(tab, bar, share: 0.0)} {tick_under(tab, bar, share: 1.0)}")
+    }
+  }
+
+  found
+}
+
+test "a courtyard has lanes for just the gate, fountain and pigeon that it has" {
+  (puzzle, expected) = each(
+    (Puzzle.pillar, "Pigeon"),
+    (Puzzle.gate, "Gate Pigeon"),
+    (Puzzle.bell, "Gate Pigeon"),
+    (Puzzle.wall, "Gate Pigeon"),
+    (Puzzle.fountain, "Fountain Pigeon"),
+    (Puzzle.hoist, "Gate Fountain Pigeon"),
+  )
+  tab = open_courtyard(puzzle, [])
+  expect names(tab).join(" ") == "{expected} Roll Ball 1" and tab.count(css(".stretch")) == 0
+}
+
+test "each bar is named and drawn over its stretch, and taking back brings back the earlier ones" {
+  set_time_limit(120s)
+  tab = open_hoist()
+  earlier: List<Text> = [
+    "The gate is open from 1.43 s to the end: 86 600",
+    "The fountain is on from 3.70 s to 5.70 s: 222 342",
+    "The pigeon is fed from 7.08 s to the end: 425 600",
+  ]
+  expect bars(tab) == earlier
+
+  add_throw(tab, 205, 33, 77)
+  expect bars(tab)
+    == earlier[..2] + [
+      "The pigeon is startled from 6.55 s to 7.38 s: 393 443",
+      "The pigeon is fed from 7.38 s to the end: 443 600",
+      "The pigeon is fed from 7.08 s to the end (last loop): 425 600",
+    ]
+
+  tab.click("Take back")
+  expect bars(tab) == earlier
+}
+
+test "a lane may have only an outline" {
+  tab = open_courtyard(:pillar, [Throw(30, 12, 65), Throw(10, 47, 29)])
+  expect bars(tab) == ["The pigeon is fed from 2.27 s to the end (last loop): 136 600"]
+}
+
+test "a bar and an outline of the same moments each show their own tooltip" {
+  tab = open_courtyard(:bell, [Throw(30, 24, 37), Throw(90, 36, 85), Throw(180, 33, 95)])
+  tab.resize(1280, 800)
+  for words in [
+    "The gate is open from 2.12 s to 5.85 s",
+    "The gate is open from 2.12 s to 4.43 s (last loop)",
+  ] {
+    tab.hover(role(:img, words))
+    wait(1s)
+    expect tab.texts(role(:tooltip)) == [words]
+  }
+}
+
+// In the drawing, 20 is shut and 0 is wide open.
+test "the gate's bar is as high as the gate" {
+  tab = open_courtyard(:gate, [Throw(150, 12, 62), Throw(30, 45, 31)])
+  corners = tab.attribute(css(".stretch-open:first-child polygon"), "points") else ""
+  expect corners.starts_with("0,20 0,19 1,19 1,18 2,18 ") and corners.contains(" 6,13 7,13 7,14 ")
+  expect corners.ends_with(" 12,19 13,19 13,20")
+}
+
+test "pressing a bar's lane moves the playhead to the pointer, on a bar or off it" {
+  tab = open_hoist()
+  before = dials(tab)
+  length = tab.bounding_box(ruler).width
+  for lane in ["Gate", "Fountain", "Pigeon"] {
+    for (share, time) in [(0.1, "1.00 s"), (0.5, "5.00 s"), (0.8, "8.00 s")] {
+      tab.point_at(css(".lane[aria-label='{lane}'] .track"), length * share, 8)
+      tab.pointer_down()
+      tab.pointer_up()
+      expect counter(tab) == time and dials(tab) == before
+    }
+  }
 }

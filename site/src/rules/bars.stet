@@ -29,7 +29,7 @@ pub fn Bar.text(self) -> Text {
   if @is_outline { "{words} (last loop)" } else { words }
 }
 
-pub fn bars(yard: Courtyard, before: Recording, now: Recording) -> List<Bar> {
+pub fn bars_for(yard: Courtyard, before: Recording, now: Recording) -> List<Bar> {
   Activity.all.flat_map(
     activity => compare(
       activity,

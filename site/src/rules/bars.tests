@@ -5,7 +5,7 @@ import ./tape { Tape, Throw }
 
 fn bars_of(puzzle: Puzzle, tape: Tape) -> List<Bar> {
   yard = puzzle.courtyard()
-  bars(yard, record(yard, tape.previous()), record(yard, tape))
+  bars_for(yard, record(yard, tape.previous()), record(yard, tape))
 }
 
 fn texts(puzzle: Puzzle, throws: [Throw]) -> List<Text> {
