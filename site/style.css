@@ -14,10 +14,10 @@
   display: grid;
   grid-template-columns: minmax(0, 1fr);
   gap: 10px;
-  /* The picture is as large as it can be with the timeline still in view below it. */
-  max-width: clamp(1000px, (100dvh - 330px) * 16 / 9 + 414px, 1800px);
+  /* The picture is as large as it can be with a full tape's lanes still in view below it. */
+  max-width: clamp(1000px, (100dvh - 424px) * 16 / 9 + 414px, 1800px);
   margin: auto;
-  padding: 10px 16px 16px;
+  padding: 10px 16px;
 }
 
 h1 { margin: 0; font-size: 1.5rem }

@@ -1,6 +1,8 @@
-import test_tabs { css, wait }
+import test_tabs { BrowserTab, css, wait }
+import ./rules/tape { Throw }
 import ./helpers {
-  add_throw, color_at, counter, dials, open_game, open_phone, picture, set_dials, throws,
+  add_throw, color_at, counter, dials, open_courtyard, open_game, open_phone, picture, set_dials,
+  throws,
 }
 
 with test_tabs
@@ -12,6 +14,74 @@ test "the page fits a phone" {
   add_throw(tab, 255, 0, 20)
   tab.type("Moment", "599")
   expect not tab.overflows_horizontally(css("html"))
+}
+
+// The last of these changes all thirteen things that can change.
+const chaotic_tape: List<Throw> = [
+  Throw(0, 15, 59), Throw(2, 73, 76), Throw(1, 3, 95), Throw(0, 26, 30), Throw(0, 50, 14),
+  Throw(0, -44, 97), Throw(2, -21, 35), Throw(0, -83, 15),
+]
+
+// This one feeds the pigeon, and its flag has the longest words that there are.
+const winning_tape: List<Throw> = [
+  Throw(30, 45, 19), Throw(180, 24, 43), Throw(200, 54, 66), Throw(599, 0, 10), Throw(590, 0, 10),
+  Throw(580, 40, 90), Throw(570, 60, 90), Throw(500, 0, 12),
+]
+
+fn is_in_window(tab: BrowserTab, target: Str) -> Bool {
+  (box, page) = (tab.bounding_box(target), tab.bounding_box(css("html")))
+  box.y >= page.y and box.y + box.height <= page.y + 800 and 0.0 <= box.x <= 1280 - box.width
+}
+
+test "at 1280 by 800, the picture keeps its size, and fits with all twelve lanes of a full tape" {
+  set_time_limit(120s)
+  tab = open_courtyard(:hoist, [])
+  tab.resize(1280, 800)
+  blank = tab.bounding_box(picture)
+  for throw in each(chaotic_tape, winning_tape) {
+    add_throw(tab, throw.tick, throw.angle, throw.strength)
+    expect tab.bounding_box(picture) == blank
+  }
+
+  wait(9s)
+  if tab.count(css(".changes li")) > 0 { tab.click(css(".changes li:last-child button")) }
+  expect tab.bounding_box(picture) == blank and is_in_window(tab, picture)
+  expect tab.count(css(".lane:not(.ruler)")) == 12
+
+  // The ruler is the first of them.
+  var above = blank.y + blank.height
+  for number in 1..=13 {
+    lane = css(".lane:nth-child({number}) .track")
+    box = tab.bounding_box(lane)
+    expect is_in_window(tab, lane) and box.y >= above and box.height >= 14
+    above = box.y + box.height
+  }
+
+  expect tab.bounding_box(css("main")).height <= 800
+}
+
+test "at 1280 by 800, the longest list is all in view, and leaves room for what Contacts says" {
+  set_time_limit(120s)
+  tab = open_courtyard(:hoist, chaotic_tape)
+  tab.resize(1280, 800)
+  tab.click("0.38 s: The basket changes the gate")
+  (list, last) =
+    (tab.bounding_box(css(".changes ol")), tab.bounding_box(css(".changes li:last-child")))
+  expect last.y + last.height <= list.y + list.height + 1
+  rows = tab.bounding_box(css(".rows"))
+  words = tab.bounding_box(css(".table-message"))
+  expect words.y + words.height <= rows.y + rows.height and is_in_window(tab, css(".rows"))
+}
+
+test "the longest list and its lanes fit a narrow phone, with a line chosen" {
+  set_time_limit(120s)
+  tab = open_courtyard(:hoist, chaotic_tape)
+  tab.resize(320, 640)
+  tab.click("0.32 s: The bell changes the fountain")
+  expect tab.count(css(".changes li")) == 13
+  for part in ["html", ".changes ol", ".showing", ".rows"] {
+    expect (part, tab.overflows_horizontally(css(part))) == (part, false)
+  }
 }
 
 test "a phone on its side can show the thrower and the cobbles at once" {

@@ -20,6 +20,8 @@ h2 { margin-inline-end: auto }
 .rows :global(table) { font-size: 0.8rem; font-variant-numeric: tabular-nums }
 .rows :global(:is(th, td)) { padding-inline: 6px }
 .rows :global(td) { height: auto; padding-block: 4px }
+.rows :global(.table-message) { padding-block: 12px }
+.rows :global(.table-icon) { display: none }
 .rows :global(tr:has(.first-departure)) { --row-background: #4a3a1e }
 
 .first-departure { color: var(--amber); font-weight: 700 }

@@ -129,6 +129,15 @@
 
 .flag.late span { inset: 0 0 auto auto; border-radius: 4px 0 0 4px }
 
+/* Below the picture there's only so much room, so the lanes of a long tape get thinner. */
+@media (width >= 980px) {
+  .lanes { display: flex; flex-direction: column; gap: 1px; max-height: 19.5em; line-height: 1.15 }
+  .lane { flex: 0 1 22px }
+  .lane:not(.ruler) .track { height: auto; align-self: stretch }
+  .ruler { flex: none; line-height: 18px }
+  .lane-gate, .lane-fountain, .lane-pigeon { min-height: 19px }
+}
+
 @media (width < 640px) {
   .lanes { --names: 0px }
   .lane { grid-template-columns: minmax(0, 1fr) }

@@ -14,3 +14,9 @@ h2 { margin-inline: 6px }
 
 .departure { margin: 0 0 0 auto; color: var(--muted-foreground) }
 .departure button { color: var(--amber); text-align: start; white-space: normal }
+
+/* A second row would push the last lane out of the window. */
+@media (width >= 980px) {
+  header { flex-wrap: nowrap }
+  header > :not(.departure) { flex: none }
+}
