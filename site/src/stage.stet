@@ -41,10 +41,13 @@ fn animate(canvas: HTMLCanvasElement) {
 
 fn paint(brush: Brush) {
   scene.paint(brush, game.yard, game.tape, game.this_loop, player.tick)
+  paint_aids(brush)
   if following.line is some(line) {
     rings.paint(brush, game.yard, game.this_loop.frames[player.tick], line)
   }
+}
 
+fn paint_aids(brush: Brush) {
   if player.motion == :rewinding { return echoes.rewind_streaks(brush, player.tick) }
 
   echoes.ghosts(brush, game.last_loop.frames[player.tick], game.this_loop.frames[player.tick])

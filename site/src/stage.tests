@@ -137,3 +137,15 @@ test "balls that are only just being thrown are ringed at the hand" {
   tab.click("9.98 s: Ball 2 changes ball 1")
   expect has_ring(tab, Vector(92, 268), 19) and has_ring(tab, Vector(92, 268), 26)
 }
+
+test "the flag's own ring doesn't hide those of a line at the same contact" {
+  tab = open_courtyard(:pillar, [Throw(30, 12, 65), Throw(10, 47, 29)])
+  tab.resize(1280, 800)
+  tab.click("0.58 s: Ball 2 changes ball 1")
+  played = record(Puzzle.pillar.courtyard(), rules.tape_of([Throw(30, 12, 65), Throw(10, 47, 29)]))
+  center = played.frames[35].body(:ball(1))?.position else panic("it isn't there")
+  for degrees in 0..360 by 30 {
+    point = center + Vector.at_angle(F64(degrees)) * 19.0
+    expect (degrees, color_at(tab, point.x, point.y)) == (degrees, "#6fe0ff")
+  }
+}
