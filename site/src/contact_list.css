@@ -20,9 +20,11 @@ h2 { margin-inline-end: auto }
 .rows :global(table) { font-size: 0.8rem; font-variant-numeric: tabular-nums }
 .rows :global(:is(th, td)) { padding-inline: 6px }
 .rows :global(td) { height: auto; padding-block: 4px }
-.rows :global(.table-message) { padding-block: 12px }
-.rows :global(.table-icon) { display: none }
 .rows :global(tr:has(.first-departure)) { --row-background: #4a3a1e }
+
+/* A long list of lines leaves little room for saying that the chosen thing has no contacts. */
+.showing ~ .rows :global(.table-message) { padding-block: 12px }
+.showing ~ .rows :global(.table-icon) { display: none }
 
 .first-departure { color: var(--amber); font-weight: 700 }
 .words-repeated { color: var(--muted-foreground) }
