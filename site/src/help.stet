@@ -40,6 +40,14 @@ view Instructions() {
       "A contact is ● repeated, ◆ new, or ✕ spoiled if it no longer happens. The flag is on the first that differs."
     </li>
     <li>
+      <b>"Read the bars. "</b>
+      "They show when the gate is open and how high, when the fountain is on, and when the pigeon is startled (striped) or fed (green). An outline is a bar of the last loop."
+    </li>
+    <li>
+      <b>"See what changed. "</b>
+      "Each line says when a thing first differs from the last loop, and why. Choose one to pause there, highlight its chain of causes, ring the thing and its cause (dashed), and list only that thing's contacts, until you press Show all."
+    </li>
+    <li>
       <b>"Missed? Take it back. "</b>
       "The last loop returns exactly, and the throw is on the dials for you to nudge."
     </li>
