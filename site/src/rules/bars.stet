@@ -40,6 +40,16 @@ pub fn bars_for(yard: Courtyard, before: Recording, now: Recording) -> List<Bar>
 }
 
 fn compare(activity: Activity, before: [Stretch], now: [Stretch]) -> List<Bar> {
+  claim every bar: Bar {
+    result.has(bar)
+      == (bar.activity == activity
+        and if bar.is_outline {
+          before.has(bar.stretch) and not now.has(bar.stretch)
+        } else {
+          now.has(bar.stretch)
+        })
+  }
+
   gone = before.filter(stretch => not now.has(stretch))
   now.map(stretch => Bar { activity, stretch, is_outline: false })
     + gone.map(stretch => Bar { activity, stretch, is_outline: true })
@@ -61,12 +71,33 @@ fn level(activity: Activity, yard: Courtyard, world: World) -> Int {
 
 // Each run of ticks whose levels aren't 0.
 fn stretches(all: [Int]) -> List<Stretch> {
+  claim every stretch in result { is_whole_run(stretch, all) }
+  claim every at, height in all {
+    result.count(it => it.start <= at < it.start + it.levels.size)
+      == if height == 0 { 0 } else { 1 }
+  }
+
   var found = List<Stretch>(), start = 0
   for tick in 0..=all.size {
+    invariant 0 <= start <= tick and every at in start..tick { at < all.size and all[at] != 0 }
+    invariant every at: Int {
+      found.count(it => it.start <= at < it.start + it.levels.size)
+        == if 0 <= at < min(start, all.size) and all[at] != 0 { 1 } else { 0 }
+    }
+
     if tick < all.size and all[tick] != 0 { continue }
     if start < tick { found.push(Stretch { start, levels: all[start..tick] }) }
     start = tick + 1
   }
 
   found
+}
+
+// It has just what those ticks have, and couldn't be any longer.
+spec fn is_whole_run(stretch: Stretch, all: [Int]) -> Bool {
+  (start, end) = (stretch.start, stretch.start + stretch.levels.size)
+  0 <= start < end <= all.size
+    and stretch.levels == all[start..end]
+    and (start == 0 or all[start - 1] == 0)
+    and (end == all.size or all[end] == 0)
 }
