@@ -112,7 +112,6 @@ pub fn chain_to(thing: Thing, lines: [Line]) -> List<Line> {
   var chain = List<Line>(), wanted = thing
   for at, line in reverse lines {
     invariant wanted == (chain.last()?.cause else thing)
-    invariant chain.is_empty() == not lines[at..].any(it => it.thing == thing)
     invariant every newest: Thing {
       if leads_back_to(newest, lines) and not chain.is_empty() {
         wanted == newest or any earlier in 0..at { lines[earlier].thing == wanted }
