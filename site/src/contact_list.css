@@ -13,7 +13,11 @@ h2 { margin-inline-end: auto }
 
 .tally { color: var(--muted-foreground); font-size: 0.75rem }
 
-.showing { display: flex; justify-content: space-between; margin: 0; padding: 0 14px; font-size: 0.8rem }
+/* These share a line, since a long list of lines leaves no room for a second. */
+.filters { display: flex; flex-wrap: wrap; align-items: baseline; gap: 0 12px; padding: 0 14px }
+.filters p { margin: 0; font-size: 0.8rem }
+
+.showing { display: flex; flex: auto; justify-content: space-between; gap: 12px }
 .showing span { color: var(--followed) }
 
 .rows { min-height: 0; margin: 0; border: 0; border-radius: 0; --row-background: var(--panel) }
@@ -23,8 +27,8 @@ h2 { margin-inline-end: auto }
 .rows :global(tr:has(.first-departure)) { --row-background: #4a3a1e }
 
 /* A long list of lines leaves little room for saying that the chosen thing has no contacts. */
-.showing ~ .rows :global(.table-message) { padding-block: 12px }
-.showing ~ .rows :global(.table-icon) { display: none }
+.filters:has(p) ~ .rows :global(.table-message) { padding-block: 12px }
+.filters:has(p) ~ .rows :global(.table-icon) { display: none }
 
 .first-departure { color: var(--amber); font-weight: 700 }
 .words-repeated { color: var(--muted-foreground) }

@@ -3,6 +3,7 @@ import fields
 import extra/data_table
 import ./following
 import ./game
+import ./hiding
 import ./player
 import ./rules/tape { time_text }
 import ./rules/timeline { Change, Mark }
@@ -37,7 +38,7 @@ pub view ContactList() {
   ]
   live thing = following.line?.thing
   live shown =
-    game.marks.filter(mark => @thing is not some(it) or mark.contact.involves_any_part_of(it))
+    hiding.marks.filter(mark => @thing is not some(it) or mark.contact.involves_any_part_of(it))
   live table =
     data_table.table(rows(@shown, game.departure), row => "{row.number}", @columns, is_paged: false)
 
@@ -46,19 +47,26 @@ pub view ContactList() {
       <h2>"Contacts"</h2>
       for change in Change.all {
         <span class="tally">
-          "{symbol(change)} {game.marks.count(mark => mark.change == change)} {change.label}"
+          "{symbol(change)} {hiding.marks.count(mark => mark.change == change)} {change.label}"
         </span>
       }
     </header>
-    if @thing is not none {
-      <p class="showing">
-        <span role="status">"Showing {@shown.size} of {game.marks.size}"</span>
-        <button class="link" on.click={following.show_all()}>"Show all"</button>
-      </p>
-    }
-    // The key scrolls each thing's rows to their start.
+    <div class="filters">
+      if hiding.is_on {
+        <p class="bounces muted" role="status">
+          "{hiding.hidden_count.with_noun("bounce", "bounces")} hidden"
+        </p>
+      }
+      if @thing is not none {
+        <p class="showing">
+          <span role="status">"Showing {@shown.size} of {hiding.marks.size}"</span>
+          <button class="link" on.click={following.show_all()}>"Show all"</button>
+        </p>
+      }
+    </div>
+    // The key scrolls the rows to their start whenever they're narrowed in another way.
     <data_table.Table
-      key={@thing?.label() else ""}
+      key="{hiding.is_on} {@thing?.label() else ""}"
       table={@table}
       label="Contacts"
       empty={

@@ -1,6 +1,7 @@
 import test_tabs { BrowserTab, css, wait }
 import ./helpers {
-  add_throw, counter, dials, lines, open_courtyard, open_game, open_hoist, open_phone, set_dials,
+  add_throw, counter, dials, lines, open_courtyard, open_game, open_hoist, open_phone, rows,
+  set_dials, showing,
 }
 import ./rules/tape { Throw }
 
@@ -9,8 +10,6 @@ with test_tabs
 const fountain_line = "4.18 s: The fountain changes the roll"
 
 fn highlighted(tab: BrowserTab) -> List<Text> { tab.texts(css(".changes .in-chain")) }
-fn rows(tab: BrowserTab) -> List<Text> { tab.texts(css("tbody tr:has(button)")) }
-fn showing(tab: BrowserTab) -> List<Text> { tab.texts(css(".showing span")) }
 
 fn is_nothing_chosen(tab: BrowserTab) -> Bool {
   highlighted(tab) == [] and showing(tab) == [] and not tab.is_visible("Show all")

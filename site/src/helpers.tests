@@ -47,6 +47,8 @@ pub fn add_throw(tab: BrowserTab, tick: Int, angle: Int, strength: Int) {
 pub fn dials(tab: BrowserTab) -> List<Text> { tab.texts(css(".reading")) }
 pub fn throws(tab: BrowserTab) -> List<Text> { tab.texts(css(".throw")) }
 pub fn lines(tab: BrowserTab) -> List<Text> { tab.texts(css(".changes li")) }
+pub fn rows(tab: BrowserTab) -> List<Text> { tab.texts(css("tbody tr:has(button)")) }
+pub fn showing(tab: BrowserTab) -> List<Text> { tab.texts(css(".showing span")) }
 pub fn counter(tab: BrowserTab) -> Text { tab.texts(role(:timer))[0] }
 
 // In the first courtyard every one of these balls makes contacts, and the last spoils a win.

@@ -3,6 +3,7 @@
 import icons { Icon }
 import ./colors { color_of }
 import ./game
+import ./hiding
 import ./player
 import ./rules/bars { Bar }
 import ./rules/contact { Prop, Thing }
@@ -49,7 +50,7 @@ view Lane(thing: Thing, name: Str, throw: Throw?) {
       if throw is some(made) {
         <span class="flight" style.left="{percent(made.tick)}%"></span>
       }
-      for index, mark in game.marks key index {
+      for index, mark in hiding.marks key index {
         if mark.contact.involves(thing) { <ContactMark mark={mark}/> }
       }
     </Track>

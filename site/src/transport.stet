@@ -1,6 +1,7 @@
 // The timeline's panel, with the player's buttons and the place where this loop left the last.
 import icons { Icon }
 import ./game
+import ./hiding { BounceSwitch }
 import ./lanes { Lanes }
 import ./player
 import ./rules/tape { time_text }
@@ -13,6 +14,7 @@ pub view Timeline() {
       <Counter/>
       <p class="departure" role="status"><Departure/></p>
     </header>
+    <BounceSwitch/>
     <Lanes/>
   </section>
 }
