@@ -5,6 +5,7 @@ import ./following
 import ./game
 import ./hiding
 import ./player
+import ./rules/contact { Thing }
 import ./rules/tape { time_text }
 import ./rules/timeline { Change, Mark }
 
@@ -30,6 +31,11 @@ fn rows(marks: [Mark], departure: Mark?) -> List<Row> {
   })
 }
 
+// With no line chosen, every mark is wanted.
+fn is_about(mark: Mark, chosen: Thing?) -> Bool {
+  chosen is not some(thing) or mark.contact.involves_any_part_of(thing)
+}
+
 pub view ContactList() {
   live columns = [
     data_table.column("tick", "Time", sortable: false, width: 60),
@@ -37,8 +43,7 @@ pub view ContactList() {
     data_table.column("change", "Change", sortable: false, width: 80),
   ]
   live thing = following.line?.thing
-  live shown =
-    hiding.marks.filter(mark => @thing is not some(it) or mark.contact.involves_any_part_of(it))
+  live shown = hiding.marks.filter(mark => is_about(mark, @thing))
   live table =
     data_table.table(rows(@shown, game.departure), row => "{row.number}", @columns, is_paged: false)
 
@@ -70,7 +75,9 @@ pub view ContactList() {
       table={@table}
       label="Contacts"
       empty={
-        if @thing is some(it) {
+        if game.marks.any(mark => is_about(mark, @thing)) {
+          "There are only bounces so far."
+        } else if @thing is some(it) {
           "Nothing makes contact with {it.label()} in either loop."
         } else {
           "Nothing has touched anything yet."

@@ -140,3 +140,31 @@ test "the rows that are left begin in view, however far the list was scrolled" {
   wait(200ms)
   expect tab.bounding_box(rows(tab)[0][..6]).y >= tab.bounding_box(css(".rows")).y + 20
 }
+
+test "the flag stays on a first difference that's a bounce, and no other row is taken for it" {
+  tab = open_courtyard(:pillar, [Throw(30, 12, 65), Throw(540, 0, 20)])
+  flag = tab.bounding_box(css(".flag"))
+  expect tab.texts(css(".first-departure")) == ["Ball 2 hits the cobbles"]
+
+  tab.click(switch)
+  expect tab.bounding_box(css(".flag")) == flag
+  expect tab.texts(css(".flag")) == ["Ball 2 hits the cobbles"]
+  expect rows(tab).size == 4 and hidden(tab) == ["6 bounces hidden"]
+  expect tab.count(css(".first-departure")) == 0 and names_in(tab, "Ball 2") == []
+
+  tab.click("First departs from loop 1 at 9.75 s: Ball 2 hits the cobbles")
+  expect counter(tab) == "9.75 s"
+}
+
+test "an empty list says that nothing was touched only if nothing was" {
+  tab = open_game()
+  tab.click(switch)
+  expect tab.texts(css(".table-message")) == ["Nothing has touched anything yet."]
+  add_throw(tab, 300, 0, 20)
+  expect tab.texts(css(".table-message")) == ["There are only bounces so far."]
+
+  tab.click("Gate")
+  add_throw(tab, 30, 45, 31)
+  tab.click("1.55 s: The basket changes the gate")
+  expect tab.texts(css(".table-message")) == ["Nothing makes contact with the gate in either loop."]
+}
