@@ -182,11 +182,17 @@ test "the page survives being used at random" {
   open_game().run_random_steps(30)
 }
 
-test "How to play explains the bars and the lines, and opens at its start on a phone" {
+test "How to play explains the bars, the lines and the switch, and opens at its start on a phone" {
   tab = open_game()
   tab.resize(320, 640)
   tab.click("How to play")
-  for words in ["startled (striped) or fed", "An outline is", "chain of causes", "Show all"] {
+  for words in [
+    "startled (striped) or fed",
+    "An outline is",
+    "chain of causes",
+    "Show all",
+    "Hide bounces",
+  ] {
     expect tab.has_text(css("dialog"), words)
   }
 

@@ -40,6 +40,10 @@ view Instructions() {
       "A contact is ● repeated, ◆ new, or ✕ spoiled if it no longer happens. The flag is on the first that differs."
     </li>
     <li>
+      <b>"Too many contacts? "</b>
+      "Turn on Hide bounces to leave out the balls' hits on the cobbles, house, balcony, walls, pillar and arch. The flag stays where it is, and the tape plays the same."
+    </li>
+    <li>
       <b>"Read the bars. "</b>
       "They show when the gate is open and how high, when the fountain is on, and when the pigeon is startled (striped) or fed (green). An outline is a bar of the last loop."
     </li>
