@@ -60,10 +60,41 @@ test "at 1280 by 800, the picture keeps its size, and fits with all twelve lanes
   expect tab.bounding_box(css("main")).height <= 800
 }
 
+test "with bounces hidden, a full tape and the switch fit 1280 by 800, and a phone" {
+  set_time_limit(120s)
+  later = [
+    Throw(205, 33, 77), Throw(60, 70, 60), Throw(100, 10, 90), Throw(300, 50, 70),
+    Throw(20, 40, 20),
+  ]
+  tab = open_courtyard(:hoist, winning_tape[..3] + later)
+  tab.resize(1280, 800)
+  tab.click("Hide bounces")
+  expect tab.texts(css(".tally")) == ["● 42 repeated", "◆ 16 new", "✕ 11 spoiled"]
+  expect tab.is_visible("27 bounces hidden")
+
+  // The picture was this wide before there was a switch.
+  expect tab.bounding_box(picture).width >= 668 and is_in_window(tab, picture)
+  expect tab.count(css(".lane:not(.ruler)")) == 12 and tab.bounding_box(css("main")).height <= 800
+  for number in 1..=13 { expect is_in_window(tab, css(".lane:nth-child({number})")) }
+  expect is_in_window(tab, css(".timeline label"))
+
+  // The switch covers no lane, and nor does it cover the ruler.
+  for width in [1280, 980, 640, 639, 360] {
+    tab.resize(width, 800)
+    (switch, ruler) =
+      (tab.bounding_box(css(".timeline label")), tab.bounding_box(css(".ruler .track")))
+    bottom = switch.y + switch.height
+    expect bottom <= tab.bounding_box(css(".lane-gate")).y
+    expect bottom <= ruler.y or switch.x + switch.width <= ruler.x
+    expect not tab.overflows_horizontally(css("html"))
+  }
+}
+
 test "at 1280 by 800, the longest list is all in view, and leaves room for what Contacts says" {
   set_time_limit(120s)
   tab = open_courtyard(:hoist, chaotic_tape)
   tab.resize(1280, 800)
+  if each(false, true) { tab.click("Hide bounces") }
   tab.click("0.38 s: The basket changes the gate")
   (list, last) =
     (tab.bounding_box(css(".changes ol")), tab.bounding_box(css(".changes li:last-child")))
@@ -77,9 +108,10 @@ test "the longest list and its lanes fit a narrow phone, with a line chosen" {
   set_time_limit(120s)
   tab = open_courtyard(:hoist, chaotic_tape)
   tab.resize(320, 640)
+  if each(false, true) { tab.click("Hide bounces") }
   tab.click("0.32 s: The bell changes the fountain")
   expect tab.count(css(".changes li")) == 13
-  for part in ["html", ".changes ol", ".showing", ".rows"] {
+  for part in ["html", ".changes ol", ".filters", ".showing", ".rows"] {
     expect (part, tab.overflows_horizontally(css(part))) == (part, false)
   }
 }
@@ -115,6 +147,7 @@ test "a swipe that scrolls a phone changes nothing, wherever it starts outside t
     "[aria-label='Strength']",
     ".buttons .primary",
     ".departure button",
+    ".timeline label",
     ".ruler .track",
     "[aria-label='Pigeon'] .track",
     "[aria-label='Roll'] .track",
@@ -131,7 +164,7 @@ test "a swipe that scrolls a phone changes nothing, wherever it starts outside t
     tab.finger_up()
     expect (target, counter(tab), dials(tab)) == (target, "1.28 s", ["1.28 s", "-12°", "63%"])
     expect ["Moment", "Angle", "Strength"].map(dial => tab.value(dial)) == ["77", "-12", "63"]
-    expect throws(tab).size == 1
+    expect throws(tab).size == 1 and not tab.is_checked("Hide bounces")
   }
 }
 

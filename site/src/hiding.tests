@@ -1,7 +1,7 @@
-import test_tabs { BrowserTab, css, role, wait }
+import test_tabs { BrowserTab, css, open_tab, role, wait }
 import ./helpers {
-  add_throw, counter, dials, lines, open_courtyard, open_game, open_hoist, open_phone, rows,
-  showing,
+  add_throw, color_at, counter, dials, lines, open_courtyard, open_game, open_hoist, open_phone,
+  rows, showing,
 }
 import ./rules/tape { Throw }
 
@@ -20,6 +20,7 @@ fn names_in(tab: BrowserTab, lane: Str) -> List<Text> {
 }
 
 test "a winning throw keeps its four hits, through adding a throw and taking it back" {
+  set_time_limit(120s)
   tab = open_courtyard(:pillar, [Throw(30, 12, 65)])
   expect rows(tab).size == 9 and hidden(tab) == [] and not tab.is_checked(switch)
 
@@ -44,6 +45,7 @@ test "a winning throw keeps its four hits, through adding a throw and taking it 
 }
 
 test "hits on the hoist stay, and so do the lines and the bars" {
+  set_time_limit(120s)
   tab = open_hoist()
   all_lines = lines(tab)
   bars = ["Gate", "Fountain", "Pigeon"].flat_map(lane => names_in(tab, lane))
@@ -59,6 +61,7 @@ test "hits on the hoist stay, and so do the lines and the bars" {
 }
 
 test "a line narrows what's left, and neither the switch nor Show all undoes the other" {
+  set_time_limit(120s)
   line = "5.28 s: The roll changes ball 2"
   tab = open_hoist()
   tab.click(switch)
@@ -79,6 +82,7 @@ test "a line narrows what's left, and neither the switch nor Show all undoes the
 }
 
 test "the switch lasts through changing courtyard, but not through a reload" {
+  set_time_limit(120s)
   tab = open_game()
   tab.click(switch)
   tab.click("Gate")
@@ -167,4 +171,29 @@ test "an empty list says that nothing was touched only if nothing was" {
   add_throw(tab, 30, 45, 31)
   tab.click("1.55 s: The basket changes the gate")
   expect tab.texts(css(".table-message")) == ["Nothing makes contact with the gate in either loop."]
+}
+
+test "a hidden bounce is still ringed in the picture" {
+  tab = open_courtyard(:pillar, [Throw(300, 0, 20)])
+  tab.click(switch)
+  tab.click(css(".departure button"))
+  expect color_at(tab, 221 + 26, 481) == "#ffc65c"
+}
+
+test "a game that's played with the switch on saves the same, and looks the same once it's off" {
+  set_time_limit(120s)
+  (plain, switched) = (open_game(), open_tab("/", browser: "another"))
+  switched.set_frame_rate(5)
+  switched.click(switch)
+  for tab in [plain, switched] {
+    add_throw(tab, 30, 12, 65)
+    add_throw(tab, 10, 47, 29)
+    tab.click(css(".departure button"))
+  }
+
+  expect plain.stored(:local, "progress") is not none
+  expect switched.stored(:local, "progress") == plain.stored(:local, "progress")
+  expect switched.count(role(:img, "solved in par")) == 1 and rows(switched) != rows(plain)
+  switched.click(switch)
+  expect switched.screen() == plain.screen()
 }
