@@ -32,6 +32,7 @@ pub fn shown(marks: [Mark], hides_bounces: Bool) -> List<Mark> {
   marks.filter(mark => not (hides_bounces and is_bounce(mark.contact)))
 }
 
+// This is written out apart from the table, so that a slip in one doesn't change both.
 spec fn is_named_a_bounce(contact: Contact) -> Bool {
   contact.mover is :ball(_)
     and contact.other is :prop(:cobbles | :house | :balcony | :far_wall | :pillar | :wall | :arch)
