@@ -6,6 +6,9 @@ with test_tabs
 
 const take_back = css(".buttons button", text: "Take back")
 
+// On a phone this tall, Take back is still in reach at the end of a page that has three throws.
+const phone_height = 930
+
 // The tape has lost just its newest throw, which is on the dials, and it's playing again.
 fn expect_newest_taken_back(tab: BrowserTab, made: [Throw]) {
   newest = made[made.size - 1]
@@ -19,7 +22,7 @@ fn expect_newest_taken_back(tab: BrowserTab, made: [Throw]) {
 // A page that's scrolled to its end moves when it loses a lane.
 test "in any window, a double click anywhere on Take back does what one click does" {
   set_time_limit(120s)
-  (width, height) = each((1280, 800), (768, 1024), (360, 900))
+  (width, height) = each((1280, 800), (768, 1024), (360, phone_height))
   tab = open_game_with(full_tape)
   tab.resize(width, height)
   for count in reverse 1..=full_tape.size {
@@ -37,11 +40,12 @@ test "in any window, a double click anywhere on Take back does what one click do
 }
 
 test "a double tap on Take back doesn't move a dial that slides under the finger" {
-  tab = open_phone(360, 900)
+  tab = open_phone(360, phone_height)
   for throw in full_tape[..3] { add_throw(tab, throw.tick, throw.angle, throw.strength) }
   tab.scroll_by(take_back, 0, 2000)
   wait(1s)
   button = tab.bounding_box(take_back)
+  expect button.y + button.height / 2 > 0
   for _ in 0..2 {
     page = tab.bounding_box(css("main"))
     tab.finger_down(css("main"), button.x + 10 - page.x, button.y + button.height / 2 - page.y)
