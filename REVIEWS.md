@@ -67,3 +67,49 @@ A throw is written (tick, angle, strength). Each bug was seen in Chromium, and t
 - A best score that was damaged isn't won back by the tape that's still there. In bug 5's save, Pillar says
   "That's par" and has no star. Add (590, 0, 10) and take it back, and its best becomes 2, though one throw
   feeds the pigeon.
+
+## 2027-01-08, a second look, at 1ab0662
+
+The code is the same as for the review above, so its five bugs are still open. I looked where it didn't. All
+on the page was seen in Chromium, with touch and display settings emulated.
+
+### What I tried
+
+- A search of 48,000 tapes for the most rows, the most lines, the highest speed and the deepest overlap. It
+  found 312 rows and 13 lines, and nothing sank a whole unit into anything solid, leaving the gate aside. On
+  36,000 more, no line blamed the pigeon for a ball's change.
+- A tape of 259 rows on the built page. Scrolling and the Tab key each reach every row, 13 lines fit 1280 by
+  800, and the page's memory levels off over 120 rounds of taking back and adding.
+- The notes that the sound starts. Hoist's solution plays each contact's once, and no spoiled one's.
+- The keys with the focus on a tab, a dial, the switch, a button that has gone, or the question about erasing.
+  Also Enter held on a button, blocked storage, and coming Back to a page after another tab changed its tape.
+- Two fingers, slanting swipes, long presses, quick taps, and drags that start or end on a mark.
+- High contrast, reduced motion, large text, a phone on its side, and windows from 320 by 256 to 2560 by 1300.
+  Every button, dial, tab and mark has a name for a screen reader.
+- Not tried: hearing the sound, a real screen reader, a real phone, or another browser.
+
+### Bugs
+
+**6. In a high-contrast theme, the timeline leaves out every repeated contact, and most of the bars.**
+
+- Input: turn on a contrast theme, or emulate `forced-colors: active`, light or dark. In Hoist, add
+  (30, 45, 19), (180, 24, 43) and (200, 54, 66).
+- Right: the lanes show all 31 contacts, the flag, the playhead and three bars. SPEC.md says that the timeline
+  shows every contact, and README.md that bars show when the fountain is on and the pigeon is fed.
+- Seen: the 8 repeated contacts have no visible mark, so Ball 1 seems to touch nothing. The Fountain and Pigeon
+  lanes are empty. The flag's pole and the playhead show only as gaps in what they cross. In the dark theme, a
+  chosen line's words are black on dark blue, and its chain isn't highlighted. Contacts is still right.
+
+### For the owner to decide
+
+- Pinching the picture to zoom in adds a throw, and doesn't zoom. On a phone of 360 by 740, take back bug 6's
+  third throw, and spread two fingers from the picture's middle. (200, -1, 39) is added and saved, and the
+  taken-back throw is gone from the dials. A pinch on the dials turns them, and doesn't zoom either. Ignoring
+  a second finger on the picture is deliberate, but a small picture invites a pinch.
+- On that phone, Hint's "Take back 5 throws, and then ask again." covers the lower half of Take back for several
+  seconds, and a tap there does nothing. That's with the full tape of the ticket's case 7.
+- A run of quick presses on Take back counts as a double click, though Hint asks for several. Five clicks that
+  the system counts as one run took back one throw, and five taps 0.2 s apart took back two.
+- A drag along a lane doesn't follow the pointer if it starts on a mark, and a busy lane is mostly marks.
+- Contacts stays scrolled down when the courtyard or the tape changes, so the new first departure's row can be
+  out of view.
