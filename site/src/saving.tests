@@ -241,3 +241,67 @@ test "a double click on Take back is still one click when the message goes and t
   expect messages(tab).is_empty() and throws(tab).is_empty()
   expect dials(tab) == ["0.50 s", "12°", "65%"]
 }
+
+const notice = "Your changes couldn't be saved on this device."
+
+fn expect_tape(tab: BrowserTab, puzzle: Puzzle, made: [Throw]) {
+  expect (puzzle, throws_in(tab, puzzle)) == (puzzle, made.map(throw => throw.summary()))
+}
+
+test "once there's room, a tab saves what was waiting, and keeps another tab's work elsewhere" {
+  set_time_limit(120s)
+  tabs = [open_game(), open_game()]
+  tabs[0].set_storage_full(true)
+  add_throw(tabs[0], 60, 1, 20)
+  tabs[0].click("Dismiss")
+  tabs[0].set_storage_full(false)
+  tabs[1].click("Bell")
+  add_throw(tabs[1], 30, 24, 37)
+  tabs[0].click("Gate")
+  add_throw(tabs[0], 30, 45, 31)
+  add_throw(tabs[0], 150, 12, 62)
+  for _ in 0..2 {
+    for tab in tabs {
+      expect not tab.is_visible(notice)
+      expect_tape(tab, :pillar, [Throw(60, 1, 20)])
+      expect_tape(tab, :bell, [Throw(30, 24, 37)])
+      expect_tape(tab, :gate, [Throw(30, 45, 31), Throw(150, 12, 62)])
+      expect award(tab, :gate) == "solved in par"
+      tab.reload()
+    }
+  }
+}
+
+test "a tape that another tab has saved wins over one that was waiting" {
+  set_time_limit(120s)
+  tabs = [open_game(), open_game()]
+  tabs[0].set_storage_full(true)
+  add_throw(tabs[0], 60, 1, 20)
+  tabs[0].set_storage_full(false)
+  add_throw(tabs[1], 30, 12, 65)
+  add_throw(tabs[0], 590, 0, 10)
+  for _ in 0..2 {
+    for tab in tabs {
+      expect_tape(tab, :pillar, [Throw(30, 12, 65), Throw(590, 0, 10)])
+      expect award(tab, :pillar) == "solved in par"
+      tab.reload()
+    }
+  }
+}
+
+test "the notice comes back for each change that can't be saved, and goes with one that can" {
+  tab = open_game()
+  tab.set_storage_full(true)
+  add_throw(tab, 590, 0, 10)
+  tab.click("Dismiss")
+  expect not tab.is_visible(notice)
+  add_throw(tab, 30, 12, 65)
+  expect tab.is_visible(notice)
+  tab.set_storage_full(false)
+  add_throw(tab, 595, 0, 10)
+  expect not tab.is_visible(notice)
+  tab.reload()
+  expect_tape(tab, :pillar, [Throw(590, 0, 10), Throw(30, 12, 65), Throw(595, 0, 10)])
+  expect award(tab, :pillar) == "solved"
+  expect (tab.stored(:local, "progress") else "").contains(`"fewest_throws":{"pillar":2}`)
+}
