@@ -7,6 +7,7 @@ import ./rules/tape { Throw }
 import ./rules/timeline { Mark, marks }
 
 pub const picture = css("#courtyard")
+pub const save_notice = "Your changes couldn't be saved on this device."
 
 // Few frames a second keep the tests quick.
 pub fn open_game() -> BrowserTab {
@@ -50,6 +51,13 @@ pub fn lines(tab: BrowserTab) -> List<Text> { tab.texts(css(".changes li")) }
 pub fn rows(tab: BrowserTab) -> List<Text> { tab.texts(css("tbody tr:has(button)")) }
 pub fn showing(tab: BrowserTab) -> List<Text> { tab.texts(css(".showing span")) }
 pub fn counter(tab: BrowserTab) -> Text { tab.texts(role(:timer))[0] }
+
+pub fn tab_of(puzzle: Puzzle) -> Text { "[role=tab]:nth-of-type({Int(puzzle) + 1})" }
+
+pub fn award(tab: BrowserTab, puzzle: Puzzle) -> Text {
+  badge = css("{tab_of(puzzle)} .award")
+  if tab.count(badge) == 0 { "none" } else { tab.name_of(badge) }
+}
 
 // In the first courtyard every one of these balls makes contacts, and the last spoils a win.
 pub const full_tape: List<Throw> = [

@@ -1,5 +1,5 @@
 import test_tabs { BrowserTab, css, open_blank_tab, wait }
-import ./helpers { add_throw, dials, open_game, open_game_with, throws }
+import ./helpers { add_throw, award, dials, open_game, open_game_with, save_notice, tab_of, throws }
 import ./rules/drawn_saves { Kept, drawn_save }
 import ./rules/puzzles { Puzzle }
 import ./rules/tape { Throw }
@@ -21,16 +21,9 @@ fn open_save(text: Str) -> BrowserTab {
   tab
 }
 
-fn tab_of(puzzle: Puzzle) -> Text { "[role=tab]:nth-of-type({Int(puzzle) + 1})" }
-
 fn throws_in(tab: BrowserTab, puzzle: Puzzle) -> List<Text> {
   tab.click(css(tab_of(puzzle)))
   throws(tab)
-}
-
-fn award(tab: BrowserTab, puzzle: Puzzle) -> Text {
-  badge = css("{tab_of(puzzle)} .award")
-  if tab.count(badge) == 0 { "none" } else { tab.name_of(badge) }
 }
 
 fn messages(tab: BrowserTab) -> List<Text> { tab.texts(css(".alert p")) }
@@ -242,8 +235,6 @@ test "a double click on Take back is still one click when the message goes and t
   expect dials(tab) == ["0.50 s", "12°", "65%"]
 }
 
-const notice = "Your changes couldn't be saved on this device."
-
 fn expect_tape(tab: BrowserTab, puzzle: Puzzle, made: [Throw]) {
   expect (puzzle, throws_in(tab, puzzle)) == (puzzle, made.map(throw => throw.summary()))
 }
@@ -262,7 +253,7 @@ test "once there's room, a tab saves what was waiting, and keeps another tab's w
   add_throw(tabs[0], 150, 12, 62)
   for _ in 0..2 {
     for tab in tabs {
-      expect not tab.is_visible(notice)
+      expect not tab.is_visible(save_notice)
       expect_tape(tab, :pillar, [Throw(60, 1, 20)])
       expect_tape(tab, :bell, [Throw(30, 24, 37)])
       expect_tape(tab, :gate, [Throw(30, 45, 31), Throw(150, 12, 62)])
@@ -294,12 +285,12 @@ test "the notice comes back for each change that can't be saved, and goes with o
   tab.set_storage_full(true)
   add_throw(tab, 590, 0, 10)
   tab.click("Dismiss")
-  expect not tab.is_visible(notice)
+  expect not tab.is_visible(save_notice)
   add_throw(tab, 30, 12, 65)
-  expect tab.is_visible(notice)
+  expect tab.is_visible(save_notice)
   tab.set_storage_full(false)
   add_throw(tab, 595, 0, 10)
-  expect not tab.is_visible(notice)
+  expect not tab.is_visible(save_notice)
   tab.reload()
   expect_tape(tab, :pillar, [Throw(590, 0, 10), Throw(30, 12, 65), Throw(595, 0, 10)])
   expect award(tab, :pillar) == "solved"
