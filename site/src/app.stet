@@ -15,6 +15,7 @@ import ./help { Help }
 import ./keys
 import ./rules/progress { Progress }
 import ./rules/puzzles { Puzzle }
+import ./save_notice { SaveNotice }
 import ./sound { SoundSwitch }
 import ./stage { Stage }
 import ./transport { Timeline }
@@ -53,6 +54,7 @@ view Page() {
         <ContactList/>
       </div>
     </tabs.Panel>
+    <SaveNotice/>
     <dialog.ConfirmDialog/>
     <toasts.ToastList/>
     <tooltips.Tooltips/>

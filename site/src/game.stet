@@ -1,6 +1,5 @@
 // The state of the game: which courtyard is showing, what's on its tape, and the throw that's being
 // aimed. A loop is never stored, so it can't get out of step with the tape.
-import storage
 import ./player
 import ./rules/aim { preview }
 import ./rules/bars { bars_for }
@@ -14,11 +13,8 @@ import ./saving
 
 const first_draft = Throw(30, 35, 40)
 
-// Each browser tab remembers its own courtyard.
-live last_visited = storage.slot("courtyard", "", area: :tab)
-
 pub live progress = saving.progress
-pub live puzzle = Puzzle.from_name(@last_visited.value) else Puzzle.pillar
+pub live puzzle = saving.puzzle
 pub live tape = @progress.tape(@puzzle)
 
 // The next throw. It has no effect on the courtyard until it's added.
@@ -39,7 +35,7 @@ pub live next_ball = @loop_number + 1
 
 pub fn visit(chosen: Puzzle) {
   if chosen == @puzzle { return }
-  @last_visited.set(chosen.name)
+  saving.set_puzzle(chosen)
   @draft = first_draft
   player.rewind()
 }

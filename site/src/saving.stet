@@ -1,51 +1,87 @@
-// The progress that's kept in the browser, and what becomes of it if its text is damaged.
+// What's kept in the browser, and what becomes of it if its text is damaged or a save fails.
 import storage
-import ./rules/progress { Progress, read_whole }
+import ./rules/progress { Backlog, Progress, read_whole }
+import ./rules/puzzles { Puzzle }
 import ./rules/salvage { report, salvage }
 
 const blank_save = `{}`
 
 // This slot refuses a text that has any damage, and so copies it to "progress.unread" before it
-// saves over it. The second one only reads the text, for the sake of its sound parts.
-live saved = storage.slot("progress", Progress(), from_text: read_whole)
+// saves over it. The second one only reads, so it has the text as it really is, even if that's
+// damaged or a save has failed.
+live saved = storage.slot("progress", Progress(), from_text: read_whole, shows_notice: false)
 
 live saved_text = storage.slot(
   "progress",
   Text(blank_save),
   from_text: verbatim,
-  on.outside_change: @is_report_dismissed = false,
+  on.outside_change: take_new_text(),
 )
+
+// Each browser tab remembers its own courtyard.
+live last_visited = storage.slot("courtyard", "", area: :tab, shows_notice: false)
+
+var backlog: Backlog? = none
 
 live salvaged = salvage(@saved_text.value)
 
-// After a save that failed, the slot has newer progress than the text does.
-live needs_salvage = @saved.is_unreadable and not @saved.has_failed
+// If the text stops being a save at all, the tab goes on from what it last read.
+live stored =
+  read_whole(@saved_text.value) else @salvaged?.progress else @backlog?.base else @saved.value
 
-pub live progress = if @needs_salvage and @salvaged is some(found) {
-  found.progress
-} else {
-  @saved.value
-}
+pub live progress = if @backlog is some(waiting) { @stored.merged(waiting) } else { @stored }
+pub live puzzle = Puzzle.from_name(@last_visited.value) else Puzzle.pillar
 
 var is_report_dismissed = false
+var is_failure_dismissed = false
 
 pub live damage_report = if @is_report_dismissed { none } else { report(@salvaged) }
 
+pub live shows_failure =
+  (@backlog is not none or @last_visited.has_failed) and not @is_failure_dismissed
+
 pub fn dismiss_report() { @is_report_dismissed = true }
+pub fn dismiss_failure() { @is_failure_dismissed = true }
 
-// Changes the newest progress that can be read, and saves it.
+pub fn set_puzzle(chosen: Puzzle) {
+  @last_visited.set(chosen.name)
+  if @last_visited.has_failed { @is_failure_dismissed = false }
+}
+
+// Changes the newest progress that can be read, and saves it with whatever was waiting.
 pub fn change<R: Owned>(make_change: pure fn(edit Progress) -> R) -> R {
-  @saved.read_again()
   @saved_text.read_again()
-  if @needs_salvage {
-    // The damaged text stays until there's something new to save.
-    var changed = copy @progress
-    outcome = make_change(edit changed)
-    if changed == @progress { return outcome }
-    @saved.set(@progress)
-  }
+  var changed = copy @progress
+  outcome = make_change(edit changed)
 
-  @saved.change(make_change)
+  // A damaged text stays until there's something new to save.
+  if changed != @progress { save(changed) }
+  outcome
+}
+
+fn save(changed: Progress) {
+  base = copy @stored
+
+  // The slot skips a value that it already has, even if the text has been damaged since.
+  @saved.read_again()
+  if @saved.is_unreadable { @saved.set(base) }
+  @saved.set(changed)
+
+  @saved_text.read_again()
+  if read_whole(@saved_text.value) == changed {
+    @backlog = none
+    if @last_visited.has_failed { set_puzzle(@puzzle) }
+  } else {
+    @backlog = Backlog { base, unsaved: changed }
+    @is_failure_dismissed = false
+  }
+}
+
+fn take_new_text() {
+  @is_report_dismissed = false
+
+  // A tape that has lost to another tab's mustn't come back if that tab undoes its change.
+  if @backlog is not none { @backlog = Backlog { base: @stored, unsaved: @progress } }
 }
 
 fn verbatim(text: Str) -> Text? { Text(text) }

@@ -296,3 +296,86 @@ test "the notice comes back for each change that can't be saved, and goes with o
   expect award(tab, :pillar) == "solved"
   expect (tab.stored(:local, "progress") else "").contains(`"fewest_throws":{"pillar":2}`)
 }
+
+test "a waiting tape that has lost to another tab's stays lost, and its star is kept" {
+  (first, second) = (open_game(), open_game())
+  first.set_storage_full(true)
+  add_throw(first, 30, 12, 65)
+  first.set_storage_full(false)
+  add_throw(second, 60, 1, 20)
+  second.click("Take back")
+  expect throws(first).is_empty() and first.is_visible(save_notice)
+  add_throw(first, 590, 0, 10)
+  expect_tape(second, :pillar, [Throw(590, 0, 10)])
+  expect award(second, :pillar) == "solved in par"
+}
+
+test "a waiting tape loses even to a write that this tab hasn't heard of" {
+  tab = open_game()
+  tab.set_storage_full(true)
+  add_throw(tab, 60, 1, 20)
+  tab.set_storage_full(false)
+  tab.store(:local, "progress", gate_is_damaged, is_heard: false)
+  add_throw(tab, 590, 0, 10)
+  tab.reload()
+  expect_tape(tab, :pillar, [Throw(30, 12, 65), Throw(590, 0, 10)])
+  expect tab.stored(:local, "progress.unread") == gate_is_damaged
+}
+
+test "a waiting tape outlasts storage being cleared to make room, or damaged" {
+  tab = open_game_with([Throw(60, 1, 20)])
+  tab.set_storage_full(true)
+  add_throw(tab, 120, 2, 20)
+  tab.set_storage_full(false)
+  text = each(none, some("not a save"))
+  tab.store(:local, "progress", text)
+  add_throw(tab, 180, 3, 20)
+  tab.reload()
+  expect_tape(tab, :pillar, [Throw(60, 1, 20), Throw(120, 2, 20), Throw(180, 3, 20)])
+  expect tab.stored(:local, "progress.unread") == text
+}
+
+test "a choice of courtyard that can't be saved gets the one notice, and waits too" {
+  tab = open_game()
+  tab.set_storage_full(true)
+  tab.click("Gate")
+  expect tab.texts(css("[role=alert] p")) == [save_notice]
+  tab.click("Add throw")
+  expect tab.count(css("[role=alert]")) == 1
+  tab.set_storage_full(false)
+  tab.click("Add throw")
+  expect not tab.is_visible(save_notice)
+  tab.reload()
+  expect tab.is_visible("Par 2") and throws(tab).size == 2
+}
+
+test "a change that leads back to an earlier unsaved tape is still saved" {
+  (first, second) = (open_game(), open_game())
+  first.set_storage_full(true)
+  add_throw(first, 60, 1, 20)
+  first.set_storage_full(false)
+  add_throw(second, 60, 1, 20)
+  add_throw(second, 120, 2, 20)
+  first.click("Take back")
+  expect_tape(second, :pillar, [Throw(60, 1, 20)])
+  expect not first.is_visible(save_notice)
+}
+
+test "an open tab keeps its tapes if the text stops being a save, and saves them again" {
+  tab = open_game_with([Throw(60, 1, 20)])
+  tab.store(:local, "progress", "not a save")
+  add_throw(tab, 120, 2, 20)
+  tab.reload()
+  expect_tape(tab, :pillar, [Throw(60, 1, 20), Throw(120, 2, 20)])
+}
+
+test "throws that were waiting on a text that isn't a save outlast another tab's replacing it" {
+  (first, second) = (open_save("not a save"), open_game())
+  first.set_storage_full(true)
+  for _ in 0..2 { first.click("Add throw") }
+  first.set_storage_full(false)
+  second.click("Bell")
+  second.click("Add throw")
+  first.click("Add throw")
+  expect throws(second).size == 1 and throws_in(second, :pillar).size == 3
+}
