@@ -1,5 +1,8 @@
-import test_tabs { BrowserTab, css }
-import ./helpers { color_at, counter, dials, open_game, picture, set_dials, throws }
+import test_tabs { BrowserTab, css, wait }
+import ./helpers {
+  add_throw, color_at, counter, dials, open_game, open_phone, picture, set_dials, throws,
+}
+import ./rules/tape { Throw }
 
 with test_tabs
 
@@ -102,4 +105,29 @@ test "a throw that's added by its key during a drag isn't added again" {
   tab.press("t")
   tab.pointer_up()
   expect throws(tab) == ["0.50 s · 37° · 50%"]
+}
+
+const hoist_throws: List<Throw> = [Throw(30, 45, 19), Throw(180, 24, 43), Throw(200, 54, 66)]
+
+// Adds the throws in Hoist on a phone, and takes the last of them back.
+fn open_after_taking_back(made: [Throw]) -> BrowserTab {
+  tab = open_phone(360, 740)
+  tab.click("Hoist")
+  for throw in made { add_throw(tab, throw.tick, throw.angle, throw.strength) }
+  tab.click("Take back")
+  wait(1s)
+  tab
+}
+
+// The press shows a moment after the pigeon is fed, and so brings the good news.
+test "a tap that brings the good news only aims, and the picture holds still" {
+  tab = open_after_taking_back(hoist_throws + [Throw(500, 35, 40)])
+  box = tab.bounding_box(picture)
+  expect not tab.is_visible("Next courtyard")
+  tab.finger_down(picture, 100, 60)
+  expect tab.is_visible("Next courtyard") and tab.bounding_box(picture) == box
+  tab.finger_move(picture, 101, 60)
+  tab.finger_up()
+  expect throws(tab).size == 3 and dials(tab) == ["8.33 s", "28°", "61%"]
+  expect tab.bounding_box(picture) == box
 }
