@@ -1,8 +1,11 @@
-import test_tabs { BrowserTab, css, wait }
+import test_tabs { BoundingBox, BrowserTab, css, wait }
 import ./helpers {
-  add_throw, color_at, counter, dials, open_game, open_phone, picture, set_dials, throws,
+  add_throw, color_at, counter, dials, open_game, open_phone, picture, set_dials, solved_save,
+  tab_of, throws,
 }
+import ./rules/puzzles { Puzzle }
 import ./rules/tape { Throw }
+import ./rules/vector { Vector }
 
 with test_tabs
 
@@ -130,4 +133,75 @@ test "a tap that brings the good news only aims, and the picture holds still" {
   tab.finger_up()
   expect throws(tab).size == 3 and dials(tab) == ["8.33 s", "28°", "61%"]
   expect tab.bounding_box(picture) == box
+}
+
+test "in any courtyard and window, the picture is in the same place before and after the news" {
+  set_time_limit(120s)
+  tab = open_phone(360, 740)
+  are_all_solved = each(false, true)
+  for puzzle in Puzzle.all {
+    tab.store(:local, "progress", solved_save(if are_all_solved { Puzzle.all } else { [puzzle] }))
+    tab.click(css(tab_of(puzzle)))
+    var boxes = List<BoundingBox>()
+    for (moment, is_fed) in [("0", false), ("599", true)] {
+      tab.type("Moment", moment)
+      expect tab.has_text(css(".goal"), "Fed at") == is_fed
+      for across in [320, 360, 412, 568, 700, 1280] {
+        tab.resize(across, 1400)
+        boxes.push(tab.bounding_box(picture))
+      }
+    }
+
+    expect boxes[..6] == boxes[6..]
+  }
+}
+
+// These bring and remove awards, the good news, the message about damage, and lanes.
+test "whatever another tab saves, the picture holds still under a finger" {
+  set_time_limit(120s)
+  (across, down) = each((320, 740), (768, 1024))
+  tab = open_phone(across, down)
+  tab.click("Hoist")
+  saves: List<Text> = [`{}`, solved_save(Puzzle.all), `{"tapes":{"gate":7}}`, solved_save([:hoist])]
+  for index, text in saves {
+    tab.store(:local, "progress", text)
+    tab.type("Moment", "599")
+    if across > 320 { tab.scroll_by(picture, 0, 2000) }
+    box = tab.bounding_box(picture)
+    tab.finger_down(picture, 100, box.height - 10)
+    for later in 1..saves.size {
+      tab.store(:local, "progress", saves[(index + later) % saves.size])
+      wait(200ms)
+      expect (index, later, tab.bounding_box(picture)) == (index, later, box)
+    }
+
+    tab.finger_up()
+  }
+}
+
+test "a tap aims where it landed and adds nothing, whichever way the finger slips" {
+  tab = open_phone(360, 740)
+  for degrees in 0..360 by 45 {
+    set_dials(tab, 30, 0, 10)
+    slip = Vector.at_angle(F64(degrees)) * 6.5
+    tab.finger_down(picture, 100, 60)
+    tab.finger_move(picture, 100 + slip.x, 60 + slip.y)
+    tab.finger_up()
+    expect (degrees, dials(tab)) == (degrees, ["0.50 s", "28°", "61%"]) and throws(tab).is_empty()
+  }
+}
+
+test "a mouse that hasn't moved adds nothing, even if the page scrolls under it" {
+  tab = open_game()
+  tab.resize(700, 600)
+  tab.point_at(picture, 300, 150)
+  tab.pointer_down()
+  before = tab.bounding_box(picture)
+  tab.press("pagedown")
+  wait(1s)
+  scrolled = before.y - tab.bounding_box(picture).y
+  expect scrolled > 8
+  tab.point_at(picture, 301, 150 + scrolled)
+  tab.pointer_up()
+  expect throws(tab).is_empty()
 }

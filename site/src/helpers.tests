@@ -1,6 +1,7 @@
 import json
 import test_tabs { BrowserTab, css, open_blank_tab, role, wait }
 import ./rules/helpers { tape_of }
+import ./rules/progress { Progress }
 import ./rules/puzzles { Puzzle }
 import ./rules/recording { Recording, record }
 import ./rules/tape { Throw }
@@ -75,6 +76,16 @@ pub fn open_game_with(made: [Throw]) -> BrowserTab {
   tab = open_game()
   tab.store(:local, "progress", `{"tapes":{"pillar":` + json.encode(tape_of(made)) + "}}")
   tab
+}
+
+// A save in which these courtyards have just been solved in par.
+pub fn solved_save(puzzles: [Puzzle]) -> Text {
+  var progress = Progress()
+  for puzzle in puzzles {
+    for throw in puzzle.solution() { _ = progress.add(puzzle, throw) }
+  }
+
+  json.encode(progress)
 }
 
 pub fn open_courtyard(puzzle: Puzzle, made: [Throw]) -> BrowserTab {
