@@ -23,7 +23,12 @@
 h1 { margin: 0; font-size: 1.5rem }
 h2 { margin: 0; font-size: 1.15rem }
 
-.game > header {
+/* These keep their heights under a finger, so the page mustn't scroll to follow what's in them. */
+.steady { overflow-anchor: none }
+
+.masthead { display: grid; grid-template-columns: minmax(0, 1fr); align-content: start; gap: 10px }
+
+.masthead > header {
   display: flex;
   flex-wrap: wrap;
   align-items: center;
@@ -31,7 +36,7 @@ h2 { margin: 0; font-size: 1.15rem }
   min-width: 0;
 }
 
-.game > header [role="tablist"] { margin-inline-end: auto; border: 0 }
+.masthead > header [role="tablist"] { margin-inline-end: auto; border: 0 }
 
 .deck {
   display: grid;

@@ -28,20 +28,22 @@ claim never uses Storage.set except [game.visit, game.add_draft, game.take_back,
 
 view Page() {
   <main class="game dark" on.keydown={keys.press(event)} on.mount={double_click.watch_buttons()}>
-    <header>
-      <h1>"The Looping Courtyard Tape"</h1>
-      <tabs.Tabs
-        id="courtyards"
-        aria-label="Courtyards"
-        items={Puzzle.all}
-        selected={game.puzzle}
-        on.select={game.visit(value)}
-      >
-        view label(puzzle) { <PuzzleName puzzle={puzzle}/> }
-      </tabs.Tabs>
-      <div class="row"><SoundSwitch/><Help/></div>
-    </header>
-    <DamageNotice/>
+    <div class="masthead steady">
+      <header>
+        <h1>"The Looping Courtyard Tape"</h1>
+        <tabs.Tabs
+          id="courtyards"
+          aria-label="Courtyards"
+          items={Puzzle.all}
+          selected={game.puzzle}
+          on.select={game.visit(value)}
+        >
+          view label(puzzle) { <PuzzleName puzzle={puzzle}/> }
+        </tabs.Tabs>
+        <div class="row"><SoundSwitch/><Help/></div>
+      </header>
+      <DamageNotice/>
+    </div>
     <tabs.Panel id="courtyards" class="deck">
       <section class="screen">
         <GoalBar/>

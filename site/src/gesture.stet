@@ -9,6 +9,7 @@ import ./rules/vector { Vector }
 // A pointer that has moved fewer of the screen's pixels than this has only been pressed.
 const least_drag = 8.0
 
+// `start` is a place in the window, so the picture's moving doesn't count as the pointer's.
 data Drag { pointer: Int, start: Vector, has_moved: Bool = false, before: game.Bookmark }
 
 var drag: Drag? = none
@@ -24,7 +25,7 @@ pub fn press(event: PointerEvent) {
   if event.button != 0 or game.tape.is_full() { return }
   if @drag is some(drag) and drag.pointer != event.id { return }
 
-  @drag = Drag { pointer: event.id, start: Vector(event.x, event.y), before: game.bookmark() }
+  @drag = Drag { pointer: event.id, start: in_window(event), before: game.bookmark() }
 
   // Someone who has stopped the tape is aiming at the moment that they can see.
   aim_at(event, if player.motion == :paused { player.tick } else { game.draft.tick })
@@ -32,11 +33,11 @@ pub fn press(event: PointerEvent) {
 
 pub fn move(event: PointerEvent) {
   held = drag_of(event) else return
-  if (Vector(event.x, event.y) - held.start).length() >= least_drag {
-    @drag = Drag { ..held, has_moved: true }
-  }
+  has_moved = held.has_moved or (in_window(event) - held.start).length() >= least_drag
+  @drag = Drag { ..held, has_moved }
 
-  aim_at(event, game.draft.tick)
+  // A tap's slip isn't meant, but a mouse can be nudged to aim finely.
+  if has_moved or not (event.touch or event.pen) { aim_at(event, game.draft.tick) }
 }
 
 pub fn release(event: PointerEvent) {
@@ -53,6 +54,8 @@ pub fn cancel() {
 fn drag_of(event: PointerEvent) -> Drag? {
   if @drag?.pointer == event.id { @drag } else { none }
 }
+
+fn in_window(event: PointerEvent) -> Vector { Vector(event.client_x, event.client_y) }
 
 fn aim_at(event: PointerEvent, tick: Tick) {
   game.set_draft(throw_toward(Vector(event.x, event.y) * (width / event.width), tick))

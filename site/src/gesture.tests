@@ -159,7 +159,7 @@ test "in any courtyard and window, the picture is in the same place before and a
 // These bring and remove awards, the good news, the message about damage, and lanes.
 test "whatever another tab saves, the picture holds still under a finger" {
   set_time_limit(120s)
-  (across, down) = each((320, 740), (768, 1024))
+  (across, down) = each((320, 740), (768, 1300))
   tab = open_phone(across, down)
   tab.click("Hoist")
   saves: List<Text> = [`{}`, solved_save(Puzzle.all), `{"tapes":{"gate":7}}`, solved_save([:hoist])]
@@ -167,8 +167,8 @@ test "whatever another tab saves, the picture holds still under a finger" {
     tab.store(:local, "progress", text)
     tab.type("Moment", "599")
     if across > 320 { tab.scroll_by(picture, 0, 2000) }
+    tab.finger_down(picture, 100, 100)
     box = tab.bounding_box(picture)
-    tab.finger_down(picture, 100, box.height - 10)
     for later in 1..saves.size {
       tab.store(:local, "progress", saves[(index + later) % saves.size])
       wait(200ms)

@@ -22,21 +22,27 @@ task watch_for_feeding {
 }
 
 pub view GoalBar() {
-  <div class="bar" class.fed={@has_seen_feeding} aria-live="polite">
-    if @has_seen_feeding and @fed_at is some(tick) {
-      <p class="goal">
-        <b>"Fed at {time_text(tick)}, with {game.loop_number.with_noun("throw")}. "</b>
-        {praise(game.loop_number, game.puzzle.par())}
-      </p>
-      <Onward/>
-    } else {
-      <p class="goal">{goal(game.puzzle)}</p>
-      <span class="muted">"Par {game.puzzle.par()}"</span>
-      <button class="ghost small" disabled={@fed_at is not none} on.click={give_hint()}>
-        <Icon name={icons.lightbulb}/>"Hint"
-      </button>
-    }
+  <div class="bar steady" class.fed={@has_seen_feeding}>
+    <div aria-live="polite"><Message is_news={@has_seen_feeding}/></div>
+    // The other message keeps its room, so that the news doesn't move the picture.
+    if @fed_at is not none { <div class="unseen"><Message is_news={not @has_seen_feeding}/></div> }
   </div>
+}
+
+view Message(is_news: Bool) {
+  if is_news and @fed_at is some(tick) {
+    <p class="goal">
+      <b>"Fed at {time_text(tick)}, with {game.loop_number.with_noun("throw")}. "</b>
+      {praise(game.loop_number, game.puzzle.par())}
+    </p>
+    <Onward/>
+  } else {
+    <p class="goal">{goal(game.puzzle)}</p>
+    <span class="muted">"Par {game.puzzle.par()}"</span>
+    <button class="ghost small" disabled={@fed_at is not none} on.click={give_hint()}>
+      <Icon name={icons.lightbulb}/>"Hint"
+    </button>
+  }
 }
 
 fn praise(throws: Int, par: Int) -> Text {
