@@ -56,14 +56,18 @@ test "a touch that's interrupted adds nothing, and puts the dials back" {
   expect dials(tab) == ["0.50 s", "35°", "40%"] and throws(tab).is_empty()
 }
 
-test "a second finger doesn't disturb the first" {
-  tab = open_game()
-  tab.finger_down(picture, 200, 100)
-  tab.finger_move(picture, 302 * scale(tab), 268 * scale(tab))
-  tab.finger_down(picture, 500, 100, finger: 2)
-  tab.finger_move(picture, 600, 50, finger: 2)
+test "a second finger gives up the first one's drag, and the next drag throws as usual" {
+  tab = open_phone(360, 740)
+  tab.finger_down(picture, 60, 60)
+  tab.finger_move(picture, 108, 96)
+  tab.finger_down(picture, 250, 100, finger: 2)
   tab.finger_up(finger: 2)
-  expect throws(tab).is_empty()
+  tab.finger_move(picture, 140, 80)
+  tab.finger_up()
+  expect throws(tab).is_empty() and dials(tab) == ["0.50 s", "35°", "40%"]
+
+  tab.finger_down(picture, 60, 60)
+  tab.finger_move(picture, 108, 96)
   tab.finger_up()
   expect throws(tab) == ["0.50 s · 0° · 60%"]
 }
@@ -204,4 +208,17 @@ test "a mouse that hasn't moved adds nothing, even if the page scrolls under it"
   tab.point_at(picture, 301, 150 + scrolled)
   tab.pointer_up()
   expect throws(tab).is_empty()
+}
+
+test "a pinch adds nothing, and leaves a throw that was taken back on the dials" {
+  tab = open_after_taking_back(hoist_throws)
+  saved = tab.stored(:local, "progress")
+  tab.finger_down(picture, 172 - 15, 97)
+  tab.finger_down(picture, 172 + 15, 97, finger: 2)
+  tab.finger_move(picture, 172 - 70, 97)
+  tab.finger_move(picture, 172 + 70, 97, finger: 2)
+  tab.finger_up()
+  tab.finger_up(finger: 2)
+  expect throws(tab).size == 2 and tab.stored(:local, "progress") == saved
+  expect dials(tab) == ["3.33 s", "54°", "66%"] and tab.is_visible("Pause")
 }
