@@ -1,3 +1,4 @@
+import random
 import test_tabs { BoundingBox, BrowserTab, css, wait }
 import ./helpers {
   add_throw, color_at, counter, dials, open_game, open_phone, picture, set_dials, solved_save,
@@ -221,4 +222,73 @@ test "a pinch adds nothing, and leaves a throw that was taken back on the dials"
   tab.finger_up(finger: 2)
   expect throws(tab).size == 2 and tab.stored(:local, "progress") == saved
   expect dials(tab) == ["3.33 s", "54°", "66%"] and tab.is_visible("Pause")
+}
+
+// A touch lasts until every finger has lifted. Each of three fingers lands, moves and lifts at
+// random.
+test "a touch throws just if it's one finger's drag, and with more fingers it changes nothing" {
+  set_time_limit(120s)
+  var rng = random.new(each(1, 2))
+  tab = open_phone(360, 740)
+  for _ in 0..12 {
+    tab.tap(css(".ruler .track"))
+    (before, count) = (dials(tab), throws(tab).size)
+    var down = List<Int>(), landed = 0, steps = 0, has_moved = false
+    while landed == 0 or not down.is_empty() {
+      finger = if steps < 8 { 1 + rng.below(3) } else { down[0] }
+
+      // No two steps are at the same height, so each move is far enough to be a drag.
+      (x, y) = (F64(finger * 80 + rng.below(40)), F64(20 + steps * 12))
+      if not down.has(finger) {
+        tab.finger_down(picture, x, y, finger: finger)
+        down.push(finger)
+        landed += 1
+      } else if steps < 8 and rng.chance(0.5) {
+        tab.finger_move(picture, x, y, finger: finger)
+        has_moved = true
+      } else {
+        tab.finger_up(finger: finger)
+        down.retain(other => other != finger)
+      }
+
+      steps += 1
+      if landed > 1 { expect dials(tab) == before and counter(tab) == "5.00 s" }
+    }
+
+    expect throws(tab).size == count + (if landed == 1 and has_moved { 1 } else { 0 })
+  }
+}
+
+test "after a second finger, nothing aims until every finger has lifted, even one that's elsewhere" {
+  tab = open_phone(360, 740)
+  tab.finger_down(picture, 60, 60)
+  tab.finger_down(picture, 250, 100, finger: 2)
+  tab.finger_down(css("h1"), 20, 10, finger: 3)
+  tab.finger_up()
+  tab.finger_up(finger: 2)
+  tab.finger_down(picture, 100, 60)
+  tab.finger_up()
+  tab.point_at(picture, 100, 60)
+  tab.pointer_down()
+  tab.pointer_up()
+  expect dials(tab) == ["0.50 s", "35°", "40%"] and tab.is_visible("Pause")
+  tab.finger_up(finger: 3)
+  tab.finger_down(picture, 100, 60)
+  expect dials(tab) == ["0.50 s", "28°", "61%"]
+}
+
+test "a pinch with only one finger on the picture adds nothing, wherever the other is" {
+  set_time_limit(120s)
+  tab = open_phone(360, 900)
+  for other in [".goal", "[aria-label='Angle']", ".buttons .primary", ".ruler .track"] {
+    for is_first in [true, false] {
+      if is_first { tab.finger_down(picture, 170, 150) }
+      tab.finger_down(css(other), 30, 8, finger: 2)
+      if not is_first { tab.finger_down(picture, 170, 150) }
+      tab.finger_move(picture, 220, 40)
+      tab.finger_up()
+      tab.finger_up(finger: 2)
+      expect (other, is_first, throws(tab)) == (other, is_first, [])
+    }
+  }
 }

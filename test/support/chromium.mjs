@@ -1,0 +1,105 @@
+// Opens the built site in Chromium, for what a page test can't set up or read: a contrast theme, the
+// pixels of the whole page, and the page's zoom.
+import { spawn } from "node:child_process";
+import { once } from "node:events";
+import { mkdtemp, readFile, rm } from "node:fs/promises";
+import { createServer } from "node:http";
+import { tmpdir } from "node:os";
+import { join } from "node:path";
+import { setTimeout as sleep } from "node:timers/promises";
+
+// Calls `use` with a page, and then stops the browser and the server however that ends.
+export async function withPage(use) {
+  const server = createServer(serveSite).listen(0, "127.0.0.1");
+  await once(server, "listening");
+  const profile = await mkdtemp(join(tmpdir(), "courtyard-"));
+  const flags = ["--headless", "--remote-debugging-pipe", `--user-data-dir=${profile}`];
+  if (process.env.STET_NO_BROWSER_SANDBOX === "1") flags.push("--no-sandbox");
+  const browser = spawn(process.env.CHROME_PATH ?? "chromium", flags, {
+    stdio: ["ignore", "ignore", "ignore", "pipe", "pipe"],
+    timeout: 300_000,
+  });
+  const send = connect(browser);
+  const closed = once(browser, "close");
+  try {
+    const { targetId } = await send("Target.createTarget", { url: "about:blank" });
+    const { sessionId } = await send("Target.attachToTarget", { targetId, flatten: true });
+    const address = `http://127.0.0.1:${server.address().port}/`;
+    await use(new Page(address, (method, params) => send(method, params, sessionId)));
+  } finally {
+    server.close().closeAllConnections();
+    send("Browser.close").catch(() => {});
+    await closed;
+    await rm(profile, { recursive: true, force: true, maxRetries: 10 });
+  }
+}
+
+async function serveSite(request, response) {
+  const name = request.url === "/" ? "index.html" : request.url;
+  const body = await readFile(join(process.env.SITE, name)).catch(() => null);
+  const type = name.endsWith(".html") ? "text/html" : "text/javascript";
+  response.writeHead(body ? 200 : 404, { "content-type": type }).end(body);
+}
+
+// Gives a function that sends a command of the DevTools protocol, and waits for its result.
+function connect(browser) {
+  const waiting = new Map();
+  let unfinished = "";
+  browser.stdio[4].setEncoding("utf8").on("data", (text) => {
+    const messages = (unfinished + text).split("\0");
+    unfinished = messages.pop();
+    for (const reply of messages.map((message) => JSON.parse(message))) waiting.get(reply.id)?.(reply);
+  });
+  browser.on("exit", () => waiting.forEach((answer) => answer({ error: { message: "Chromium quit" } })));
+  return (method, params = {}, sessionId) =>
+    new Promise((resolve, reject) => {
+      const id = waiting.size + 1;
+      waiting.set(id, ({ result, error }) => (error ? reject(Error(error.message)) : resolve(result)));
+      browser.stdio[3].write(JSON.stringify({ id, method, params, sessionId }) + "\0");
+    });
+}
+
+class Page {
+  constructor(address, send) {
+    Object.assign(this, { address, send });
+  }
+
+  // Calls a function inside the page. It can use only its arguments.
+  async run(code, ...values) {
+    const { result, exceptionDetails } = await this.send("Runtime.evaluate", {
+      expression: `(${code})(...${JSON.stringify(values)})`,
+      awaitPromise: true,
+      returnByValue: true,
+    });
+    if (exceptionDetails) throw Error(result.description);
+    return result.value;
+  }
+
+  // Waits up to ten seconds for that function to give true, and says whether it did.
+  async becomesTrue(code) {
+    for (let tries = 0; tries < 100; tries++) {
+      if (await this.run(code)) return true;
+      await sleep(100);
+    }
+    return false;
+  }
+
+  // Opens the game with nothing saved.
+  async open(width, height, { isPhone = false } = {}) {
+    await this.send("Page.navigate", { url: "about:blank" });
+    await this.send("Storage.clearDataForOrigin", { origin: new URL(this.address).origin, storageTypes: "all" });
+    await this.send("Emulation.setDeviceMetricsOverride", { width, height, deviceScaleFactor: 1, mobile: isPhone });
+    await this.send("Emulation.setTouchEmulationEnabled", { enabled: isPhone, maxTouchPoints: 5 });
+    await this.send("Page.navigate", { url: this.address });
+    if (!(await this.becomesTrue(() => !!document.querySelector("#courtyard")))) throw Error("The game didn't open");
+    await this.drawn();
+  }
+
+  drawn() {
+    return this.run(() => new Promise((done) => requestAnimationFrame(() => requestAnimationFrame(done))));
+  }
+
+  box(selector) {
+    return this.run((it) => document.querySelector(it).getBoundingClientRect().toJSON(), selector);
+  }
+}
