@@ -14,7 +14,9 @@ await withPage(async (page) => {
 
   await touch("touchStart", -15);
   await touch("touchStart", -15, 15);
-  for (let spread = 20; spread <= 70; spread += 5) await touch("touchMove", -spread, spread);
+
+  // Chromium only starts to zoom once the fingers are about 120 pixels apart.
+  for (let spread = 20; spread <= 130; spread += 10) await touch("touchMove", -spread, spread);
   await touch("touchEnd");
   assert.ok(await page.becomesTrue(() => visualViewport.scale > 1.5), "the page didn't zoom");
   assert.equal(await page.run(() => localStorage.length), 0);

@@ -1,4 +1,5 @@
 // Aiming on the picture. A press aims, and letting go after a drag adds the throw.
+import ./fingers
 import ./game
 import ./player
 import ./rules/aim { throw_toward }
@@ -22,7 +23,7 @@ task forget_stale_drag {
 }
 
 pub fn press(event: PointerEvent) {
-  if event.button != 0 or game.tape.is_full() { return }
+  if event.button != 0 or game.tape.is_full() or fingers.are_pinching { return }
   if @drag is some(drag) and drag.pointer != event.id { return }
 
   @drag = Drag { pointer: event.id, start: in_window(event), before: game.bookmark() }
@@ -35,6 +36,10 @@ pub fn move(event: PointerEvent) {
   held = drag_of(event) else return
   has_moved = held.has_moved or (in_window(event) - held.start).length() >= least_drag
   @drag = Drag { ..held, has_moved }
+
+  // This is a pinch too, though the browser leaves it alone if the other finger is on a lane or
+  // dial.
+  if has_moved and event.touch and fingers.on_screen > 1 { return cancel() }
 
   // A tap's slip isn't meant, but a mouse can be nudged to aim finely.
   if has_moved or not (event.touch or event.pen) { aim_at(event, game.draft.tick) }

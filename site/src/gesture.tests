@@ -292,3 +292,13 @@ test "a pinch with only one finger on the picture adds nothing, wherever the oth
     }
   }
 }
+
+test "a finger that comes and goes off the picture leaves a drag alone" {
+  tab = open_phone(360, 740)
+  tab.finger_down(picture, 60, 60)
+  tab.finger_move(picture, 108, 96)
+  tab.finger_down(css("h1"), 20, 10, finger: 2)
+  tab.finger_up(finger: 2)
+  tab.finger_up()
+  expect throws(tab) == ["0.50 s · 0° · 60%"]
+}

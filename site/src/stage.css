@@ -13,4 +13,4 @@ canvas {
   height: 100%;
 }
 
-#courtyard { cursor: crosshair; touch-action: none }
+#courtyard { cursor: crosshair; touch-action: pinch-zoom }
