@@ -99,6 +99,53 @@ class Page {
     return this.run(() => new Promise((done) => requestAnimationFrame(() => requestAnimationFrame(done))));
   }
 
+  // The theme is "light" or "dark" for high contrast, or "none".
+  async setContrastTheme(theme) {
+    const features = [
+      { name: "forced-colors", value: theme === "none" ? "none" : "active" },
+      { name: "prefers-color-scheme", value: theme === "light" ? "light" : "dark" },
+      { name: "prefers-reduced-motion", value: "reduce" },
+    ];
+    await this.send("Emulation.setEmulatedMedia", { features });
+  }
+
+  async click(words) {
+    await this.run((it) => [...document.querySelectorAll("button")].find((b) => b.innerText.includes(it)).click(), words);
+    await this.drawn();
+  }
+
+  // Setting a dial also pauses the tape at the throw's moment.
+  async setDial(name, value) {
+    await this.run((label, setting) => {
+      const dial = document.querySelector(`input[aria-label=${label}]`);
+      dial.value = setting;
+      dial.dispatchEvent(new Event("input", { bubbles: true }));
+    }, name, value);
+    await this.drawn();
+  }
+
+  async addThrow(tick, angle, strength) {
+    await this.setDial("Moment", tick);
+    await this.setDial("Angle", angle);
+    await this.setDial("Strength", strength);
+    await this.click("Add throw");
+  }
+
+  // The relative luminance of each pixel in part of the window, row by row.
+  async luminances({ x, y, width, height }) {
+    const clip = { x: Math.round(x), y: Math.round(y), width: Math.ceil(width), height: Math.ceil(height), scale: 1 };
+    const { data } = await this.send("Page.captureScreenshot", { clip });
+    return this.run(async (png) => {
+      const image = await createImageBitmap(new Blob([Uint8Array.from(atob(png), (c) => c.charCodeAt(0))]));
+      const pen = new OffscreenCanvas(image.width, image.height).getContext("2d");
+      pen.drawImage(image, 0, 0);
+      const bytes = pen.getImageData(0, 0, image.width, image.height).data;
+      const linear = (at) => (bytes[at] <= 10 ? bytes[at] / 3294.6 : ((bytes[at] / 255 + 0.055) / 1.055) ** 2.4);
+      return Array.from({ length: bytes.length / 4 }, (_, i) =>
+        0.2126 * linear(4 * i) + 0.7152 * linear(4 * i + 1) + 0.0722 * linear(4 * i + 2));
+    }, data);
+  }
+
   box(selector) {
     return this.run((it) => document.querySelector(it).getBoundingClientRect().toJSON(), selector);
   }
