@@ -4,6 +4,7 @@
 import assert from "node:assert/strict";
 import { withPage } from "./support/chromium.mjs";
 
+const themes = ["light", "dark"];
 const faults = [];
 const contrast = (a, b) => (Math.max(a, b) + 0.05) / (Math.min(a, b) + 0.05);
 
@@ -60,18 +61,102 @@ async function checkHoist(page, expect) {
   for (const edge of edges.slice(0, 4)) expect(differences(edge, edges[4]).length >= 40, "the chain stands out");
 }
 
-await withPage(async (page) => {
-  for (const theme of ["light", "dark"]) {
-    const expect = (isTrue, claim) => isTrue || faults.push(`${theme}: it isn't so that ${claim}`);
-    await page.setContrastTheme(theme);
-    await page.open(1280, 800);
-    await page.click("Hoist");
-    await page.addThrow(30, 45, 19);
-    await page.addThrow(180, 24, 43);
-    await page.addThrow(200, 54, 66);
-    await page.setDial("Moment", 500);
-    await checkHoist(page, expect);
+// A picture of an area with nothing drawn but the matches of a selector.
+async function only(page, selector, area) {
+  await page.run((it) => {
+    for (const element of document.querySelectorAll("main *")) {
+      element.style.visibility = element.matches(it) ? "visible" : "hidden";
+    }
+  }, selector);
+  const pixels = await page.luminances(area);
+  await page.run(() => document.querySelectorAll("main *").forEach((element) => (element.style.visibility = "")));
+  return pixels;
+}
+
+// Gives a selector for one of each kind of element in the lanes and the awards, whatever they are.
+function kindsOfPart(page) {
+  return page.run(() => {
+    const kindOf = (it) => (it.matches("main") ? "" : `${kindOf(it.parentElement)} ${it.ariaSelected ? "tab:" + it.ariaSelected : it.tagName}.${it.classList}`);
+    const kinds = new Map([...document.querySelectorAll(".lanes *, .award *")].map((it) => [kindOf(it), it]));
+    return [...kinds].map(([kind, element], number) => {
+      element.dataset.part = number;
+      return { name: kind.split(".lanes").at(-1).trim(), selector: `[data-part="${number}"]` };
+    });
+  });
+}
+
+// The pictures of an element's place with and without its own paint, over its ancestors'.
+async function withAndWithout(page, selector) {
+  const { x, y, width, height } = await page.box(selector);
+  const area = { x: x - 2, y: y - 2, width: width + 4, height: height + 4 };
+  const ancestors = `:has(${selector})`;
+  return [await only(page, `${ancestors}, ${selector}`, area), await only(page, ancestors, area)];
+}
+
+async function checkEveryPart(page, expect) {
+  await page.setContrastTheme("none");
+  const painted = [];
+  for (const part of await kindsOfPart(page)) {
+    const [shown, hidden] = await withAndWithout(page, part.selector);
+    if (shown.some((pixel, i) => contrast(pixel, hidden[i]) > 1.05)) painted.push(part);
   }
+
+  expect(painted.length >= 15, "the ordinary look's parts were found");
+  for (const theme of themes) {
+    await page.setContrastTheme(theme);
+    for (const { name, selector } of painted) {
+      expect(differences(...(await withAndWithout(page, selector))).length > 0, `${name} shows when ${theme}`);
+    }
+  }
+}
+
+// Compares a patch about the middle of each, drawn by itself.
+async function checkUnlike(page, expect, selectors) {
+  for (const theme of themes) {
+    await page.setContrastTheme(theme);
+    const patches = [];
+    for (const selector of selectors) {
+      const { x, y, width, height } = await page.box(selector);
+      const area = { x: x + width / 2 - 6, y: y + height / 2 - 6, width: 12, height: 12 };
+      const patch = await only(page, `${selector}, ${selector} *`, area);
+      for (const [index, earlier] of patches.entries()) {
+        expect(differences(patch, earlier).length >= 20, `${selector} is unlike ${selectors[index]} when ${theme}`);
+      }
+
+      patches.push(patch);
+    }
+  }
+}
+
+async function play(page, courtyard, throws) {
+  await page.open(1280, 800);
+
+  // This leaves a star on a tab that isn't selected.
+  await page.addThrow(30, 12, 65);
+  await page.click(courtyard);
+  for (const made of throws) await page.addThrow(...made);
+  await page.pauseAt(500);
+}
+
+await withPage(async (page) => {
+  const expect = (isTrue, claim) => isTrue || faults.push(claim);
+  const hoist = [[30, 45, 19], [180, 24, 43], [200, 54, 66]];
+  for (const theme of themes) {
+    await page.setContrastTheme(theme);
+    await play(page, "Hoist", hoist);
+    await checkHoist(page, (isTrue, claim) => expect(isTrue, `${claim} when ${theme}`));
+  }
+
+  await play(page, "Hoist", [...hoist, [205, 33, 77]]);
+  await checkEveryPart(page, expect);
+  await checkUnlike(page, expect, [".mark-repeated", ".mark-added:not(.feeding)", ".mark-spoiled"]);
+  await checkUnlike(page, expect, [".stretch-startled", ".stretch-fed:not(.outline)", ".stretch-fed.outline"]);
+  await checkUnlike(page, expect, [".flag", ".playhead"]);
+
+  // This has an outline of the gate's bar, and a feeding that's repeated.
+  await play(page, "Bell", [[30, 24, 37], [90, 36, 85], [180, 33, 95]]);
+  await checkEveryPart(page, expect);
+  await checkUnlike(page, expect, [".stretch-open:not(.outline)", ".stretch-open.outline"]);
 });
 
-assert.deepEqual(faults, []);
+assert.ok(faults.length === 0, `These aren't so:\n${faults.join("\n")}`);

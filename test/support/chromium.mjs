@@ -95,8 +95,12 @@ class Page {
     await this.drawn();
   }
 
+  // Waits for a frame, and skips to the end of any fade that has begun.
   drawn() {
-    return this.run(() => new Promise((done) => requestAnimationFrame(() => requestAnimationFrame(done))));
+    return this.run(async () => {
+      await new Promise((done) => requestAnimationFrame(() => requestAnimationFrame(done)));
+      for (const fade of document.getAnimations()) fade.finish();
+    });
   }
 
   // The theme is "light" or "dark" for high contrast, or "none".
@@ -104,9 +108,9 @@ class Page {
     const features = [
       { name: "forced-colors", value: theme === "none" ? "none" : "active" },
       { name: "prefers-color-scheme", value: theme === "light" ? "light" : "dark" },
-      { name: "prefers-reduced-motion", value: "reduce" },
     ];
     await this.send("Emulation.setEmulatedMedia", { features });
+    await this.drawn();
   }
 
   async click(words) {
@@ -114,7 +118,15 @@ class Page {
     await this.drawn();
   }
 
-  // Setting a dial also pauses the tape at the throw's moment.
+  async pauseAt(tick) {
+    const { x, y, width } = await this.box(".ruler .track");
+    for (const type of ["mousePressed", "mouseReleased"]) {
+      await this.send("Input.dispatchMouseEvent", { type, button: "left", x: x + (width * tick) / 600, y: y + 5 });
+    }
+
+    await this.drawn();
+  }
+
   async setDial(name, value) {
     await this.run((label, setting) => {
       const dial = document.querySelector(`input[aria-label=${label}]`);
