@@ -73,3 +73,8 @@ h2 { margin: 0; font-size: 1.15rem }
   .deck { grid-template: "screen" "controls" "timeline" "lists" / minmax(0, 1fr) }
   .lists { contain: none }
 }
+
+@media (forced-colors: active) {
+  .award, .award.star svg { color: inherit }
+  .award.star svg { fill: currentColor }
+}

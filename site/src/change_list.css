@@ -32,3 +32,18 @@ button[aria-current="true"] { background: #25566d; font-weight: 700 }
 @media (pointer: coarse) {
   button { padding-block: 8px }
 }
+
+/* A contrast theme takes the chain's background away, and would give every line its edge. */
+@media (forced-colors: active) {
+  button { border-inline-start-width: 1px; padding-inline-start: 13px }
+  button.in-chain { border-inline-start: 9px solid Highlight; padding-inline-start: 5px }
+
+  button[aria-current="true"] {
+    forced-color-adjust: none;
+    border-color: Highlight;
+    background: Highlight;
+    color: HighlightText;
+  }
+
+  .time { color: inherit }
+}

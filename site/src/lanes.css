@@ -143,3 +143,40 @@
   .lane { grid-template-columns: minmax(0, 1fr) }
   .flag span { padding-inline: 4px; font-size: 0.65rem }
 }
+
+/* A contrast theme takes backgrounds away, and most of this is drawn with them. So it's drawn in
+   the theme's own colors instead, and shapes tell apart what hues otherwise do. */
+@media (forced-colors: active) {
+  .track, .stretch, .overlay {
+    forced-color-adjust: none;
+    --color: CanvasText;
+    --fed: CanvasText;
+    --muted-foreground: CanvasText;
+    --panel: Canvas;
+    --amber: LinkText;
+    /* This shows against the page, and both poles show against it. */
+    --halftone: color-mix(in srgb, CanvasText, Canvas);
+  }
+
+  .track { background: linear-gradient(90deg, var(--halftone) 1px, transparent 0) 0 0 / 10% 100% }
+
+  .mark-added, .feeding.mark-added {
+    border: 2px solid CanvasText;
+    background: Canvas;
+    color: CanvasText;
+  }
+
+  .mark-added:not(.feeding) { --size: 11px }
+
+  .stretch:not(.outline) { background: var(--halftone) }
+  .stretch-open:not(.outline) { border-bottom: 1px solid var(--halftone); background: none }
+  .stretch:not(.outline) svg { fill: var(--halftone) }
+  .outline svg { opacity: 1 }
+
+  .stretch-startled:not(.outline) {
+    background: repeating-linear-gradient(120deg, CanvasText 0 3px, Canvas 3px 6px);
+  }
+
+  .flag { width: 4px; margin-left: -2px }
+  .playhead { outline: 1px solid Canvas; background: CanvasText }
+}
