@@ -1,8 +1,9 @@
 import test_tabs { BrowserTab, css, wait }
+import ./rules/puzzles { Puzzle }
 import ./rules/tape { Throw }
 import ./helpers {
   add_throw, color_at, counter, dials, open_courtyard, open_game, open_phone, picture, set_dials,
-  throws,
+  solved_save, tab_of, throws,
 }
 
 with test_tabs
@@ -234,4 +235,35 @@ test "How to play explains the bars, the lines and the switch, and opens at its 
   expect not tab.overflows_horizontally(css("dialog"))
   tab.click("Close")
   expect tab.count(css("dialog")) == 0
+}
+
+// Every name and award is wholly in the window and clear of the others, and nothing scrolls.
+fn expect_tabs_in_view(tab: BrowserTab, width: Int) {
+  boxes = tab.bounding_boxes(css("[role=tab]"))
+  expect boxes.size == 6 and boxes.all(box => boxes.count(other => other.overlaps(box)) == 1)
+  for box in tab.bounding_boxes(css("[role=tab], .award svg")) {
+    expect (width, box.x >= 0 and box.x + box.width <= F64(width) and box.y >= 0) == (width, true)
+    expect box.width >= 12
+  }
+
+  for part in ["html", "[role=tablist]", "[role=tab]"] {
+    expect (width, part, tab.overflows_horizontally(css(part))) == (width, part, false)
+  }
+}
+
+test "with six stars, every tab is in view, and the picture and Add throw still fit" {
+  tab = open_phone(360, 740)
+  tab.store(:local, "progress", solved_save(Puzzle.all))
+  tab.click(css(tab_of(:hoist)))
+  tab.reload()
+  expect tab.texts(css("[aria-selected=true]")) == ["Hoist"] and tab.count(css(".star")) == 6
+  for width in [320, 360, 700, 1280] {
+    tab.resize(width, 740)
+    expect_tabs_in_view(tab, width)
+    button = tab.bounding_box("Add throw")
+    expect tab.bounding_box(picture).y >= 0 and button.y + button.height <= 740
+  }
+
+  tab.resize(1280, 800)
+  expect tab.bounding_box(picture).width >= 668 and tab.bounding_box(css("main")).height <= 800
 }
