@@ -267,3 +267,15 @@ test "with six stars, every tab is in view, and the picture and Add throw still 
   tab.resize(1280, 800)
   expect tab.bounding_box(picture).width >= 668 and tab.bounding_box(css("main")).height <= 800
 }
+
+test "at any width from 320 up and with any awards, every tab is in view and no part scrolls sideways" {
+  set_time_limit(120s)
+  tab = open_game()
+  scores = each(`"hoist":3`, `"pillar":8,"gate":2,"bell":8,"wall":2,"fountain":8,"hoist":3`)
+  tab.store(:local, "progress", `{"fewest_throws":{` + scores + "}}")
+  for width in [320, 340, 360, 390, 430, 480, 519, 520, 640, 768, 979, 980, 1100, 1920] {
+    tab.resize(width, 800)
+    expect_tabs_in_view(tab, width)
+    expect (width, tab.overflows_horizontally(css("main :is(header, section)"))) == (width, false)
+  }
+}
