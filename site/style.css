@@ -36,7 +36,7 @@ h2 { margin: 0; font-size: 1.15rem }
   min-width: 0;
 }
 
-.masthead > header [role="tablist"] { margin-inline-end: auto; border: 0 }
+.masthead > header [role="tablist"] { flex-wrap: wrap; row-gap: 0; margin-inline-end: auto; border: 0 }
 
 .deck {
   display: grid;
@@ -72,6 +72,17 @@ h2 { margin: 0; font-size: 1.15rem }
   .game { padding-inline: 8px }
   .deck { grid-template: "screen" "controls" "timeline" "lists" / minmax(0, 1fr) }
   .lists { contain: none }
+}
+
+/* Each award goes above its name, so the six tabs still fit in one row. */
+@media (width < 520px) {
+  .masthead [role="tab"] { position: relative }
+  .award { position: absolute; inset: 0 0 auto; justify-content: center }
+  .award svg { width: 13px; height: 13px }
+}
+
+@media (width < 360px) {
+  .masthead > header [role="tablist"] { column-gap: 14px }
 }
 
 @media (forced-colors: active) {
