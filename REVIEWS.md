@@ -1,5 +1,8 @@
 # Reviews
 
+Of the bugs below, 4 and 5 are still open. The others have been fixed, and so have the pinch on the picture
+and the notice that didn't come back. The owner has kept the flag on a hidden bounce.
+
 ## 2027-01-08, at 0651e96
 
 A throw is written (tick, angle, strength). Each bug was seen in Chromium, and touch was emulated.
