@@ -25,7 +25,9 @@ pub view GoalBar() {
   <div class="bar steady" class.fed={@has_seen_feeding}>
     <div aria-live="polite"><Message is_news={@has_seen_feeding}/></div>
     // The other message keeps its room, so that the news doesn't move the picture.
-    if @fed_at is not none { <div class="unseen"><Message is_news={not @has_seen_feeding}/></div> }
+    if @fed_at is not none {
+      <div class="unseen"><Message is_news={not @has_seen_feeding}/></div>
+    }
   </div>
 }
 
