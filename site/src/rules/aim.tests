@@ -1,6 +1,5 @@
-import ./helpers { tape_of }
+import ./helpers { both_loops, tape_of }
 import ./puzzles { Puzzle }
-import ./recording { record }
 import ./timeline { first_departure }
 
 expect throw_toward(hand + Vector(140, -105), 7) == Throw(7, 37, 50)
@@ -14,7 +13,7 @@ test "every throw can be pointed at" (throw: Throw) {
 test "a preview foretells the next loop's first departure" (puzzle: Puzzle, throws: List<Throw>) {
   (yard, tape) = (puzzle.courtyard(), tape_of(throws))
   draft = tape.throws.last() else return
-  before = record(yard, tape.previous())
-  foretold = preview(yard, tape.previous(), before, draft) else panic("the tape had room")
-  expect foretold.contact == first_departure(before.contacts, record(yard, tape).contacts)?.contact
+  (last_loop, this_loop) = both_loops(puzzle, tape)
+  foretold = preview(yard, tape.previous(), last_loop, draft) else panic("the tape had room")
+  expect foretold.contact == first_departure(last_loop.contacts, this_loop.contacts)?.contact
 }

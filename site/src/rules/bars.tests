@@ -1,18 +1,15 @@
-import ./helpers { busy_tape, crowded_tape, tape_of }
+import ./helpers { both_loops, busy_tape, crowded_tape, hoist_throws, tape_of }
 import ./puzzles { Puzzle }
-import ./recording { record }
 import ./tape { Tape, Throw }
 
 fn bars_of(puzzle: Puzzle, tape: Tape) -> List<Bar> {
-  yard = puzzle.courtyard()
-  bars_for(yard, record(yard, tape.previous()), record(yard, tape))
+  (last_loop, this_loop) = both_loops(puzzle, tape)
+  bars_for(puzzle.courtyard(), last_loop, this_loop)
 }
 
 fn texts(puzzle: Puzzle, throws: [Throw]) -> List<Text> {
   bars_of(puzzle, tape_of(throws)).map(bar => bar.text())
 }
-
-const hoist_throws: List<Throw> = [Throw(30, 45, 19), Throw(180, 24, 43), Throw(200, 54, 66)]
 
 test "a blank tape has no bars" { expect texts(each(Puzzle.all), []) == [] }
 

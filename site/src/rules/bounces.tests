@@ -1,10 +1,9 @@
 import ./contact { Thing }
-import ./helpers { busy_tape }
+import ./helpers { both_loops, busy_tape }
 import ./puzzles { Puzzle }
-import ./recording { record }
 import ./timeline { Change, marks }
 
-// This goes by the words that the player reads, as the ticket does.
+// This goes by the words that the player reads, and not by the table of scenery.
 fn reads_as_a_bounce(mark: Mark) -> Bool {
   words = mark.contact.description()
   words.starts_with("Ball ")
@@ -37,8 +36,8 @@ test "on a drawn tape, the switch hides just the marks that read as bounces" (
   puzzle: Puzzle,
   seed: Int,
 ) {
-  (yard, tape) = (puzzle.courtyard(), busy_tape(puzzle, seed))
-  all = marks(record(yard, tape.previous()).contacts, record(yard, tape).contacts)
+  (last_loop, this_loop) = both_loops(puzzle, busy_tape(puzzle, seed))
+  all = marks(last_loop.contacts, this_loop.contacts)
   expect shown(all, true) == all.filter(mark => not reads_as_a_bounce(mark))
   expect shown(all, false) == all
 }

@@ -1,21 +1,18 @@
 import ./body { hand }
 import ./differences { differences }
-import ./helpers { busy_tape, crowded_tape, tape_of }
+import ./helpers { both_loops, busy_tape, crowded_tape, hoist_throws, tape_of }
 import ./puzzles { Puzzle }
-import ./recording { Recording, record }
+import ./recording { Recording }
 import ./tape { Tape, Throw }
 
 fn lines_of(puzzle: Puzzle, tape: Tape) -> List<Line> {
-  yard = puzzle.courtyard()
-  found = differences(yard, tape, record(yard, tape.previous()), record(yard, tape))
-  explain(:ball(tape.throws.size), found)
+  (last_loop, this_loop) = both_loops(puzzle, tape)
+  explain(:ball(tape.throws.size), differences(puzzle.courtyard(), tape, last_loop, this_loop))
 }
 
 fn texts(puzzle: Puzzle, throws: [Throw]) -> List<Text> {
   lines_of(puzzle, tape_of(throws)).map(line => line.text())
 }
-
-const hoist_throws: List<Throw> = [Throw(30, 45, 19), Throw(180, 24, 43), Throw(200, 54, 66)]
 
 test "a bell changes what it works in the same tick, and that changes the roll" {
   expect texts(:hoist, hoist_throws) == [
@@ -119,8 +116,8 @@ test "two things that touch only each other aren't blamed on each other" {
 
 // This goes by the contacts and by where things are, and not by what the physics says was felt.
 fn expect_sound_causes(puzzle: Puzzle, tape: Tape) {
-  (yard, newest) = (puzzle.courtyard(), Thing.ball(tape.throws.size))
-  (before, now) = (record(yard, tape.previous()), record(yard, tape))
+  newest = Thing.ball(tape.throws.size)
+  (last_loop, this_loop) = both_loops(puzzle, tape)
   lines = lines_of(puzzle, tape)
   for at, line in lines {
     expect at == 0 or lines[at - 1].tick <= line.tick
@@ -141,7 +138,7 @@ fn expect_sound_causes(puzzle: Puzzle, tape: Tape) {
     expect line.cause is not (:prop(:bell) | :prop(:basket))
 
     // Nothing that changed before the cause made a contact with the thing in that tick.
-    contacts = (before.contacts + now.contacts).filter(
+    contacts = (last_loop.contacts + this_loop.contacts).filter(
       contact => contact.tick == line.tick and contact.involves(line.thing)
     )
     for other in changed[..rank] {
@@ -150,7 +147,7 @@ fn expect_sound_causes(puzzle: Puzzle, tape: Tape) {
 
     // A body that's blamed for another was within a few balls' widths of it, in one loop.
     if line.thing is not :prop(_) and line.cause is not :prop(_) {
-      expect is_near(line, before) or is_near(line, now)
+      expect is_near(line, last_loop) or is_near(line, this_loop)
     }
   }
 }

@@ -1,12 +1,12 @@
-import ./helpers { busy_tape, crowded_tape, tape_of }
+import ./helpers { both_loops, busy_tape, crowded_tape, hoist_throws, tape_of }
 import ./puzzles { Puzzle }
 import ./recording { record }
 import ./tape { Throw }
 import ./vector { Vector }
 
 fn differences_of(puzzle: Puzzle, tape: Tape) -> List<Difference> {
-  yard = puzzle.courtyard()
-  differences(yard, tape, record(yard, tape.previous()), record(yard, tape))
+  (last_loop, this_loop) = both_loops(puzzle, tape)
+  differences(puzzle.courtyard(), tape, last_loop, this_loop)
 }
 
 fn ticks_of(puzzle: Puzzle, throws: [Throw]) -> List<Text> {
@@ -20,7 +20,7 @@ fn tick_of(thing: Thing, puzzle: Puzzle, throws: [Throw]) -> Int? {
 test "nothing differs on a blank tape" { expect ticks_of(each(Puzzle.all), []) == [] }
 
 test "each thing differs from the first tick that leaves it different, even the last" {
-  expect ticks_of(:hoist, Puzzle.hoist.solution())
+  expect ticks_of(:hoist, hoist_throws)
     == ["the roll 251", "ball 2 317", "the bell 222", "the fountain 222", "the pigeon 425"]
   expect ticks_of(:pillar, [Throw(599, 0, 50), Throw(599, 10, 50)]) == ["ball 1 599"]
 }
@@ -40,18 +40,16 @@ test "a speed that moves something counts from the tick before its place differs
 
 test "a speed that did nothing doesn't bring forward a later hit" {
   throws = [Throw(232, -35, 57), Throw(116, 27, 35), Throw(176, 59, 52)]
-  yard = Puzzle.fountain.courtyard()
-  (before, now) = (record(yard, tape_of(throws[..2])), record(yard, tape_of(throws)))
-  expect before.after(505).body(:roll)?.velocity != now.after(505).body(:roll)?.velocity
+  (last_loop, this_loop) = both_loops(:fountain, tape_of(throws))
+  expect last_loop.after(505).body(:roll)?.velocity != this_loop.after(505).body(:roll)?.velocity
   expect tick_of(:roll, :fountain, throws) == 506
 }
 
 // The same throws as above, so late that the last tick gives ball 1 its speed.
 test "a speed that the last tick gives counts if it would move the ball" {
   throws = [Throw(10 + 443, -9, 53), Throw(137 + 443, -33, 96)]
-  yard = Puzzle.wall.courtyard()
-  (before, now) = (record(yard, tape_of(throws[..1])), record(yard, tape_of(throws)))
-  expect before.ending.body(:ball(1))?.position == now.ending.body(:ball(1))?.position
+  (last_loop, this_loop) = both_loops(:wall, tape_of(throws))
+  expect last_loop.ending.body(:ball(1))?.position == this_loop.ending.body(:ball(1))?.position
   expect tick_of(:ball(1), :wall, throws) == 599
   expect tick_of(:ball(1), :wall, throws.map(throw => throw.nudged(ticks: 1))) is none
 }
@@ -59,7 +57,7 @@ test "a speed that the last tick gives counts if it would move the ball" {
 // No tape that's been tried does this, so the ball's speed is changed by hand.
 test "a tiny speed counts from when it was given, though it takes many ticks to show" {
   (yard, tape) = (Puzzle.pillar.courtyard(), tape_of([Throw(0, 80, 90), Throw(599, 0, 10)]))
-  before = record(yard, tape.previous())
+  last_loop = record(yard, tape.previous())
   var frames = List<World>(), world = World(yard)
   for tick in 0..600 {
     frames.push(world)
@@ -69,9 +67,10 @@ test "a tiny speed counts from when it was given, though it takes many ticks to 
     }
   }
 
-  now = Recording { frames, ending: world, contacts: [] }
-  expect now.after(22).body(:ball(1))?.position == before.after(22).body(:ball(1))?.position
-  expect differences(yard, tape, before, now).first().map(it => (it.thing, it.tick))
+  this_loop = Recording { frames, ending: world, contacts: [] }
+  expect this_loop.after(22).body(:ball(1))?.position
+    == last_loop.after(22).body(:ball(1))?.position
+  expect differences(yard, tape, last_loop, this_loop).first().map(it => (it.thing, it.tick))
     == some((Thing.ball(1), 20))
 }
 
@@ -86,7 +85,8 @@ fn play(yard: Courtyard, tape: Tape) -> List<World> {
   played
 }
 
-// What the ticket says of each thing, apart from a speed. Both fountains are worked by a bell.
+// All that counts as a change to each thing, apart from a speed. Both fountains are worked by a
+// bell.
 fn looks(thing: Thing, yard: Courtyard, world: World) -> Text {
   match thing {
     :prop(:basket) => "{world.is_on(:basket)}"

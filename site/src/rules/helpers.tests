@@ -1,13 +1,22 @@
 import random
 import ./contact { Thing }
 import ./puzzles { Puzzle }
-import ./recording { Recording }
+import ./recording { Recording, record }
 import ./tape { Tape, Throw }
+
+// In Hoist, the third ball rings the bell, and so the fountain lifts the roll over the wall to the
+// pigeon.
+pub const hoist_throws: List<Throw> = [Throw(30, 45, 19), Throw(180, 24, 43), Throw(200, 54, 66)]
 
 pub fn tape_of(throws: [Throw]) -> Tape {
   var tape = Tape()
   for throw in throws { _ = tape.add(throw) }
   tape
+}
+
+// The loop without the tape's newest throw, and then the loop with it.
+pub fn both_loops(puzzle: Puzzle, tape: Tape) -> (Recording, Recording) {
+  (record(puzzle.courtyard(), tape.previous()), record(puzzle.courtyard(), tape))
 }
 
 // Generated throws lean toward small numbers, so they seldom reach the far side or work a machine.

@@ -1,4 +1,4 @@
-import ./helpers { story, tape_of }
+import ./helpers { both_loops, story, tape_of }
 import ./recording { record }
 import ./timeline { first_departure }
 
@@ -31,11 +31,9 @@ test "one ball holds the gate open while another knocks the roll over the wall" 
 }
 
 test "a newcomer can spoil a throw that worked" {
-  yard = Puzzle.pillar.courtyard()
-  before = record(yard, tape_of([Throw(30, 12, 65)]))
-  after = record(yard, tape_of([Throw(30, 12, 65), Throw(0, 55, 35)]))
-  expect before.fed_at() is not none and after.fed_at() is none
-  expect first_departure(before.contacts, after.contacts)?.contact.description()
+  (last_loop, this_loop) = both_loops(:pillar, tape_of([Throw(30, 12, 65), Throw(0, 55, 35)]))
+  expect last_loop.fed_at() is not none and this_loop.fed_at() is none
+  expect first_departure(last_loop.contacts, this_loop.contacts)?.contact.description()
     == "Ball 2 hits ball 1"
 }
 

@@ -4,7 +4,7 @@ import ./body { Body, hand }
 import ./contact { Thing }
 import ./courtyard { ground, width }
 import ./fixture { Fixture }
-import ./helpers { busy_tape, crowded_tape, story, tape_of }
+import ./helpers { both_loops, busy_tape, crowded_tape, story, tape_of }
 import ./machines { Trigger }
 import ./puzzles { Puzzle }
 import ./timeline { first_departure }
@@ -69,14 +69,14 @@ test "every ball leaves the hand at its own tick, angle and strength" (
 
 fn expect_same_until_flag(puzzle: Puzzle, tape: Tape) {
   newcomer = Thing.ball(tape.throws.size)
-  (before, after) = (record(puzzle.courtyard(), tape.previous()), record(puzzle.courtyard(), tape))
-  departure = first_departure(before.contacts, after.contacts)
+  (last_loop, this_loop) = both_loops(puzzle, tape)
+  departure = first_departure(last_loop.contacts, this_loop.contacts)
   if departure is some(mark) {
     expect mark.change == :added and mark.contact.mover == newcomer
   }
 
   for tick in 0..=(departure?.contact.tick else 599) {
-    (then, now) = (before.frames[tick], after.frames[tick])
+    (then, now) = (last_loop.frames[tick], this_loop.frames[tick])
     expect now.bodies.filter(body => body.thing != newcomer) == then.bodies
     expect now.pigeon == then.pigeon
     expect now.gate_lift == then.gate_lift
@@ -245,14 +245,13 @@ fn fingerprint(puzzle: Puzzle) -> Text {
   var hash = Sha256()
   for seed in 0..10 {
     tape = if seed < 8 { busy_tape(puzzle, seed) } else { crowded_tape(puzzle, seed) }
-    (before, after) =
-      (record(puzzle.courtyard(), tape.previous()), record(puzzle.courtyard(), tape))
-    for it in after.contacts {
+    (last_loop, this_loop) = both_loops(puzzle, tape)
+    for it in this_loop.contacts {
       hash.add("{it.tick} {it.description()} {it.x} {it.y} {it.speed}")
     }
 
-    for body in after.frames[599].bodies { hash.add("{body.position.x} {body.position.y}") }
-    hash.add("{first_departure(before.contacts, after.contacts)?.contact.tick else -1}")
+    for body in this_loop.frames[599].bodies { hash.add("{body.position.x} {body.position.y}") }
+    hash.add("{first_departure(last_loop.contacts, this_loop.contacts)?.contact.tick else -1}")
   }
 
   codec.hex(hash.digest()[..6])
