@@ -1,10 +1,11 @@
 import test_tabs { BrowserTab, css, wait }
-import ./rules/puzzles { Puzzle }
-import ./rules/tape { Throw }
 import ./helpers {
-  add_throw, color_at, counter, dials, open_courtyard, open_game, open_phone, picture, set_dials,
+  add_throw, color_at, counter, dials, open_game, open_phone, picture, play_tape, ruler, set_dials,
   solved_save, tab_of, throws,
 }
+import ./rules/helpers as rules { hoist_throws }
+import ./rules/puzzles { Puzzle }
+import ./rules/tape { Throw }
 
 with test_tabs
 
@@ -24,9 +25,8 @@ const chaotic_tape: List<Throw> = [
 ]
 
 // This one feeds the pigeon, and its flag has the longest words that there are.
-const winning_tape: List<Throw> = [
-  Throw(30, 45, 19), Throw(180, 24, 43), Throw(200, 54, 66), Throw(599, 0, 10), Throw(590, 0, 10),
-  Throw(580, 40, 90), Throw(570, 60, 90), Throw(500, 0, 12),
+const winning_tape: List<Throw> = hoist_throws + [
+  Throw(599, 0, 10), Throw(590, 0, 10), Throw(580, 40, 90), Throw(570, 60, 90), Throw(500, 0, 12),
 ]
 
 fn is_in_window(tab: BrowserTab, target: Str) -> Bool {
@@ -36,7 +36,8 @@ fn is_in_window(tab: BrowserTab, target: Str) -> Bool {
 
 test "at 1280 by 800, the picture keeps its size, and fits with all twelve lanes of a full tape" {
   set_time_limit(120s)
-  tab = open_courtyard(:hoist, [])
+  tab = open_game()
+  tab.click("Hoist")
   tab.resize(1280, 800)
   blank = tab.bounding_box(picture)
   for throw in each(chaotic_tape, winning_tape) {
@@ -67,7 +68,8 @@ test "with bounces hidden, a full tape and the switch fit 1280 by 800, and a pho
     Throw(205, 33, 77), Throw(60, 70, 60), Throw(100, 10, 90), Throw(300, 50, 70),
     Throw(20, 40, 20),
   ]
-  tab = open_courtyard(:hoist, winning_tape[..3] + later)
+  tab = open_game()
+  play_tape(tab, :hoist, hoist_throws + later)
   tab.resize(1280, 800)
   tab.click("Hide bounces")
   expect tab.texts(css(".tally")) == ["● 42 repeated", "◆ 16 new", "✕ 11 spoiled"]
@@ -82,18 +84,18 @@ test "with bounces hidden, a full tape and the switch fit 1280 by 800, and a pho
   // The switch covers no lane, and nor does it cover the ruler.
   for width in [1280, 980, 640, 639, 360] {
     tab.resize(width, 800)
-    (switch, ruler) =
-      (tab.bounding_box(css(".timeline label")), tab.bounding_box(css(".ruler .track")))
+    (switch, seconds) = (tab.bounding_box(css(".timeline label")), tab.bounding_box(ruler))
     bottom = switch.y + switch.height
     expect bottom <= tab.bounding_box(css(".lane-gate")).y
-    expect bottom <= ruler.y or switch.x + switch.width <= ruler.x
+    expect bottom <= seconds.y or switch.x + switch.width <= seconds.x
     expect not tab.overflows_horizontally(css("html"))
   }
 }
 
 test "at 1280 by 800, the longest list is all in view, and leaves room for what Contacts says" {
   set_time_limit(120s)
-  tab = open_courtyard(:hoist, chaotic_tape)
+  tab = open_game()
+  play_tape(tab, :hoist, chaotic_tape)
   tab.resize(1280, 800)
   if each(false, true) { tab.click("Hide bounces") }
   tab.click("0.38 s: The basket changes the gate")
@@ -107,7 +109,8 @@ test "at 1280 by 800, the longest list is all in view, and leaves room for what 
 
 test "the longest list and its lanes fit a narrow phone, with a line chosen" {
   set_time_limit(120s)
-  tab = open_courtyard(:hoist, chaotic_tape)
+  tab = open_game()
+  play_tape(tab, :hoist, chaotic_tape)
   tab.resize(320, 640)
   if each(false, true) { tab.click("Hide bounces") }
   tab.click("0.32 s: The bell changes the fountain")
@@ -142,26 +145,26 @@ test "a swipe that scrolls a phone changes nothing, wherever it starts outside t
   add_throw(tab, 540, 0, 20)
   set_dials(tab, 77, -12, 63)
   for target in [
-    ".goal",
-    "[aria-label='Moment']",
-    "[aria-label='Angle']",
-    "[aria-label='Strength']",
-    ".buttons .primary",
-    ".departure button",
-    ".timeline label",
-    ".ruler .track",
-    "[aria-label='Pigeon'] .track",
-    "[aria-label='Roll'] .track",
-    "[aria-label='Ball 1'] .track",
-    ".mark",
-    ".next .track",
-    "tbody button",
+    css(".goal"),
+    css("[aria-label='Moment']"),
+    css("[aria-label='Angle']"),
+    css("[aria-label='Strength']"),
+    css(".buttons .primary"),
+    css(".departure button"),
+    css(".timeline label"),
+    ruler,
+    css("[aria-label='Pigeon'] .track"),
+    css("[aria-label='Roll'] .track"),
+    css("[aria-label='Ball 1'] .track"),
+    css(".mark"),
+    css(".next .track"),
+    css("tbody button"),
   ] {
-    box = tab.bounding_box(css(target))
+    box = tab.bounding_box(target)
 
     // No thumb goes quite straight.
-    tab.finger_down(css(target), box.width / 2, box.height / 2)
-    tab.finger_move(css(target), box.width / 2 + 20, -100)
+    tab.finger_down(target, box.width / 2, box.height / 2)
+    tab.finger_move(target, box.width / 2 + 20, -100)
     tab.finger_up()
     expect (target, counter(tab), dials(tab)) == (target, "1.28 s", ["1.28 s", "-12°", "63%"])
     expect ["Moment", "Angle", "Strength"].map(dial => tab.value(dial)) == ["77", "-12", "63"]
@@ -268,7 +271,8 @@ test "with six stars, every tab is in view, and the picture and Add throw still 
 }
 
 test "at 1280 by 800, six stars take no room from the picture" {
-  tab = open_courtyard(:hoist, [])
+  tab = open_game()
+  tab.click("Hoist")
   tab.resize(1280, 800)
   tab.store(:local, "progress", solved_save(Puzzle.all))
   expect tab.count(css(".star")) == 6 and tab.bounding_box(picture).width >= 668

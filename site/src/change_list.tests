@@ -1,5 +1,6 @@
 import test_tabs { css }
-import ./helpers { add_throw, lines, open_game, open_hoist }
+import ./helpers { add_throw, lines, open_game, play_tape }
+import ./rules/helpers as rules { hoist_throws }
 
 with test_tabs
 
@@ -12,7 +13,8 @@ const hoist_lines: List<Text> = [
 ]
 
 test "the list follows the newest throw, and taking it back brings back the earlier lines" {
-  tab = open_hoist()
+  tab = open_game()
+  play_tape(tab, :hoist, hoist_throws)
   expect lines(tab) == hoist_lines
 
   add_throw(tab, 205, 33, 77)

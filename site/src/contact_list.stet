@@ -18,7 +18,7 @@ table symbol(change: Change) -> Str {
   :spoiled  => "✕"
 }
 
-fn rows(marks: [Mark], departure: Mark?) -> List<Row> {
+fn rows_of(marks: [Mark], departure: Mark?) -> List<Row> {
   List.filled_by(marks.size, number => {
     mark = marks[number]
     Row {
@@ -44,8 +44,12 @@ pub view ContactList() {
   ]
   live thing = following.line?.thing
   live shown = hiding.marks.filter(mark => is_about(mark, @thing))
-  live table =
-    data_table.table(rows(@shown, game.departure), row => "{row.number}", @columns, is_paged: false)
+  live table = data_table.table(
+    rows_of(@shown, game.departure),
+    row => "{row.number}",
+    @columns,
+    is_paged: false,
+  )
 
   <section class="contacts" tabindex="-1">
     <header>

@@ -1,5 +1,5 @@
 import test_tabs { css, wait }
-import ./helpers { add_throw, counter, full_tape, marks_of, open_game, open_game_with }
+import ./helpers { add_throw, counter, full_tape, marks_of, open_game, rows, store_tape }
 import ./rules/tape { Throw, time_text }
 
 with test_tabs
@@ -8,7 +8,7 @@ test "the list tells a winning throw's story, and a time in it seeks the tape" {
   tab = open_game()
   expect tab.is_visible("Nothing has touched anything yet.")
   add_throw(tab, 30, 12, 65)
-  expect tab.texts(css("tbody tr:has(button)")) == [
+  expect rows(tab) == [
     "1.17 s Ball 1 hits the roll new",
     "1.30 s Ball 1 hits the pillar new",
     "1.57 s Ball 1 hits the pillar new",
@@ -38,8 +38,9 @@ test "the list counts what a newcomer changed, and picks out the first change" {
 }
 
 test "on a full tape, the list has every contact of both loops" {
-  tab = open_game_with(full_tape)
-  expect tab.texts(css("tbody tr:has(button)")) == marks_of(full_tape)
+  tab = open_game()
+  store_tape(tab, full_tape)
+  expect rows(tab) == marks_of(full_tape)
     .map(mark => "{time_text(mark.contact.tick)} {mark.contact.description()} {mark.change.label}")
   expect tab.texts(css("tr:has(.first-departure)")) == ["6.83 s Ball 8 hits ball 1 new"]
 }
@@ -60,14 +61,14 @@ test "at any width, every contact of a long list can be scrolled to and read in 
   ]
   expected = marks_of(made)
     .map(mark => "{time_text(mark.contact.tick)} {mark.contact.description()} {mark.change.label}")
-  tab = open_game_with(made)
+  tab = open_game()
+  store_tape(tab, made)
   tab.resize(each(320, 360, 1280), 800)
-  rows = css("tbody tr:has(button)")
-  expect tab.count(rows) < expected.size
+  expect rows(tab).size < expected.size
 
   var seen = Set<Text>()
   for _ in 0..expected.size / 8 {
-    for row in tab.texts(rows) { seen.add(row) }
+    for row in rows(tab) { seen.add(row) }
     expect not tab.overflows_horizontally(css("td"))
     tab.scroll_by(css(".rows"), 0, 400)
     wait(200ms)

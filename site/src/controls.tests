@@ -1,5 +1,7 @@
 import test_tabs
-import ./helpers { add_throw, color_at, dials, full_tape, open_game, open_game_with, throws }
+import ./helpers { add_throw, color_at, dials, full_tape, open_game, play_tape, store_tape, throws }
+import ./rules/helpers as rules { hoist_throws }
+import ./rules/tape { Throw }
 
 with test_tabs
 
@@ -40,10 +42,7 @@ test "a double click adds one throw" {
 
 test "a double click takes back one throw, and two presses of Z take back two" {
   tab = open_game()
-  tab.click("Hoist")
-  add_throw(tab, 30, 45, 19)
-  add_throw(tab, 180, 24, 43)
-  add_throw(tab, 200, 54, 65)
+  play_tape(tab, :hoist, hoist_throws[..2] + [Throw(200, 54, 65)])
   tab.double_click("Take back")
   expect throws(tab) == ["0.50 s · 45° · 19%", "3.00 s · 24° · 43%"]
   expect dials(tab) == ["3.33 s", "54°", "65%"]
@@ -53,7 +52,8 @@ test "a double click takes back one throw, and two presses of Z take back two" {
 }
 
 test "a double click on a full tape's Take back leaves the dials at the newest throw" {
-  tab = open_game_with(full_tape)
+  tab = open_game()
+  store_tape(tab, full_tape)
   tab.resize(1280, 800)
   tab.double_click("Take back")
   expect throws(tab).size == 7 and dials(tab) == ["6.17 s", "55°", "35%"]

@@ -1,5 +1,5 @@
 import test_tabs { BrowserTab, css, wait }
-import ./helpers { add_throw, dials, full_tape, open_game_with, open_phone, throws }
+import ./helpers { dials, full_tape, open_game, open_phone, play_tape, store_tape, throws }
 import ./rules/tape { Throw, time_text }
 
 with test_tabs
@@ -23,7 +23,8 @@ fn expect_newest_taken_back(tab: BrowserTab, made: [Throw]) {
 test "in any window, a double click anywhere on Take back does what one click does" {
   set_time_limit(120s)
   (width, height) = each((1280, 800), (768, 1024), (360, phone_height))
-  tab = open_game_with(full_tape)
+  tab = open_game()
+  store_tape(tab, full_tape)
   tab.resize(width, height)
   for count in reverse 1..=full_tape.size {
     tab.scroll_by(take_back, 0, 2000)
@@ -41,7 +42,7 @@ test "in any window, a double click anywhere on Take back does what one click do
 
 test "a double tap on Take back doesn't move a dial that slides under the finger" {
   tab = open_phone(360, phone_height)
-  for throw in full_tape[..3] { add_throw(tab, throw.tick, throw.angle, throw.strength) }
+  play_tape(tab, :pillar, full_tape[..3])
   tab.scroll_by(take_back, 0, 2000)
   wait(1s)
   button = tab.bounding_box(take_back)
@@ -58,7 +59,8 @@ test "a double tap on Take back doesn't move a dial that slides under the finger
 
 test "two separate clicks in one place take back two throws, from any tape" {
   made = full_tape[..each(2, 7, 8)]
-  tab = open_game_with(made)
+  tab = open_game()
+  store_tape(tab, made)
   tab.resize(1280, 800)
   tab.hover(take_back)
   for count in [made.size, made.size - 1] {
@@ -71,7 +73,8 @@ test "two separate clicks in one place take back two throws, from any tape" {
 
 // The dials may have the only copy of a throw that was taken back.
 test "a double click that closes a dialog doesn't aim at the picture behind it" {
-  tab = open_game_with(full_tape)
+  tab = open_game()
+  store_tape(tab, full_tape)
   tab.resize(1280, 800)
   tab.click(take_back)
   (opener, closer) = each(("Erase the tape", "Cancel"), ("How to play", "Close"))
@@ -82,7 +85,8 @@ test "a double click that closes a dialog doesn't aim at the picture behind it" 
 }
 
 test "a later click in a closed dialog's place does aim" {
-  tab = open_game_with(full_tape[..1])
+  tab = open_game()
+  store_tape(tab, full_tape[..1])
   tab.resize(1280, 800)
   tab.click("Erase the tape")
   tab.click("Cancel")

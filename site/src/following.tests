@@ -1,8 +1,9 @@
 import test_tabs { BrowserTab, css, wait }
 import ./helpers {
-  add_throw, counter, dials, lines, open_courtyard, open_game, open_hoist, open_phone, rows,
-  set_dials, showing,
+  add_throw, counter, dials, lines, open_game, open_phone, play_tape, rows, ruler, set_dials,
+  showing,
 }
+import ./rules/helpers as rules { hoist_throws }
 import ./rules/tape { Throw }
 
 with test_tabs
@@ -16,7 +17,8 @@ fn is_nothing_chosen(tab: BrowserTab) -> Bool {
 }
 
 test "choosing a line pauses there, highlights its chain, and lists just its thing's contacts" {
-  tab = open_hoist()
+  tab = open_game()
+  play_tape(tab, :hoist, hoist_throws)
   (all_lines, all_rows, dials_before) = (lines(tab), rows(tab), dials(tab))
   (marks, flag) = (tab.count(css(".mark")), tab.texts(css(".flag")))
   expect is_nothing_chosen(tab) and all_rows.size == 31
@@ -41,7 +43,8 @@ test "choosing a line pauses there, highlights its chain, and lists just its thi
 }
 
 test "the basket's contacts include its sides, and a thing may have none" {
-  tab = open_courtyard(:gate, [Throw(30, 45, 31)])
+  tab = open_game()
+  play_tape(tab, :gate, [Throw(30, 45, 31)])
   all_rows = rows(tab)
   tab.click("1.53 s: Ball 1 changes the basket")
   expect rows(tab) == all_rows.filter(row => row.contains("the basket"))
@@ -62,11 +65,12 @@ test "a line can be chosen by the keyboard or by a finger" {
 }
 
 test "the choice lasts through playing, scrubbing, aiming and choosing it again" {
-  tab = open_hoist()
+  tab = open_game()
+  play_tape(tab, :hoist, hoist_throws)
   tab.click(fountain_line)
   tab.click("Play")
   wait(8s)
-  tab.click(css(".ruler .track"))
+  tab.click(ruler)
   set_dials(tab, 205, 33, 77)
   tab.click("3.78 s")
   expect showing(tab) == ["Showing 11 of 31"] and highlighted(tab).size == 3
@@ -76,7 +80,8 @@ test "the choice lasts through playing, scrubbing, aiming and choosing it again"
 
 // The roll has a line both before and after each of these.
 test "the choice ends when the tape or the courtyard changes, and doesn't come back" {
-  tab = open_hoist()
+  tab = open_game()
+  play_tape(tab, :hoist, hoist_throws)
   tab.click(fountain_line)
   add_throw(tab, 205, 33, 77)
   expect is_nothing_chosen(tab) and rows(tab).size == 34
@@ -92,7 +97,9 @@ test "the choice ends when the tape or the courtyard changes, and doesn't come b
 }
 
 test "another tab ends the choice by changing this tape, but not by changing another" {
-  (first, second) = (open_hoist(), open_game())
+  first = open_game()
+  play_tape(first, :hoist, hoist_throws)
+  second = open_game()
   first.click(fountain_line)
   add_throw(second, 30, 12, 65)
   expect showing(first) == ["Showing 11 of 31"]
@@ -106,7 +113,8 @@ test "another tab ends the choice by changing this tape, but not by changing ano
 }
 
 test "the choice isn't saved" {
-  tab = open_hoist()
+  tab = open_game()
+  play_tape(tab, :hoist, hoist_throws)
   saved = tab.stored(:local, "progress")
   tab.click(fountain_line)
   expect tab.stored(:local, "progress") == saved
@@ -115,7 +123,8 @@ test "the choice isn't saved" {
 }
 
 test "a chosen thing's contacts begin in view, however far the list was scrolled" {
-  tab = open_hoist()
+  tab = open_game()
+  play_tape(tab, :hoist, hoist_throws)
   tab.resize(1280, 800)
   tab.scroll_by(css(".rows"), 0, 2000)
   tab.click(fountain_line)

@@ -1,9 +1,9 @@
 // Two tabs play while storage fills and is freed, and are compared with a plain model.
 import random
 import test_tabs { BrowserTab, css }
-import ./helpers { add_throw, award, open_game, save_notice, tab_of, throws }
-import ./rules/helpers as rules
-import ./rules/progress { Progress, read_whole }
+import ./helpers { add_throw, award, failure_words, open_game, tab_of, throws }
+import ./rules/helpers as rules { tape_of }
+import ./rules/progress { read_whole }
 import ./rules/puzzles { Puzzle }
 import ./rules/recording { record }
 import ./rules/tape { Throw }
@@ -21,7 +21,7 @@ data Model { saved: List<Yard>, shown: List<List<Yard>>, is_full: Bool = false }
 fn Model.change(edit self, who: Int, at: Int, made: [Throw], is_added: Bool) {
   edit yard = @shown[who][at]
   yard.throws = made
-  if is_added and record(played[at].courtyard(), rules.tape_of(made)).fed_at() is not none {
+  if is_added and record(played[at].courtyard(), tape_of(made)).fed_at() is not none {
     yard.best = min(yard.best, made.size)
   }
 
@@ -90,18 +90,18 @@ test "whenever storage fills or is freed, each change in two tabs is saved or ge
 
     (who, at) = (rng.below(2), rng.below(2))
     tab = tabs[who]
-    if tab.is_visible(save_notice) and rng.chance(0.7) { tab.click("Dismiss") }
+    if tab.is_visible(failure_words) and rng.chance(0.7) { tab.click("Dismiss") }
     if places[who] != at {
       places[who] = at
       tab.click(css(tab_of(played[at])))
-      if tab.is_visible(save_notice) and rng.chance(0.7) { tab.click("Dismiss") }
+      if tab.is_visible(failure_words) and rng.chance(0.7) { tab.click("Dismiss") }
     }
 
     before = copy model.shown[who][at].throws
     made = change_tape(tab, played[at], before, rng.below(6))
     model.change(who, at, made, made.size > before.size)
     expect_like(model, tabs, places)
-    if model.shown[who] != model.saved { expect tab.is_visible(save_notice) }
-    if not model.is_full { expect not tab.is_visible(save_notice) }
+    if model.shown[who] != model.saved { expect tab.is_visible(failure_words) }
+    if not model.is_full { expect not tab.is_visible(failure_words) }
   }
 }

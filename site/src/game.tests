@@ -1,6 +1,10 @@
 import test_tabs { BrowserTab, css }
 import ./colors { color_of }
-import ./helpers { add_throw, color_at, full_tape, loop_of, open_game, open_game_with, throws }
+import ./helpers { add_throw, color_at, full_tape, open_game, ruler, store_tape, throws }
+import ./rules/helpers as rules { tape_of }
+import ./rules/puzzles { Puzzle }
+import ./rules/recording { record }
+import ./rules/tape { Throw }
 
 with test_tabs
 
@@ -70,7 +74,7 @@ test "the game can be played when nothing can be saved" {
   expect throws(tab).size == 2
 }
 
-fn pause_halfway(tab: BrowserTab) { tab.click(css(".ruler .track")) }
+fn pause_halfway(tab: BrowserTab) { tab.click(ruler) }
 
 fn timeline_and_list(tab: BrowserTab) -> Text {
   pause_halfway(tab)
@@ -97,7 +101,8 @@ test "each throw that's taken back restores the timeline and the list, from a fu
 // A ball's number is painted in its middle and turns with it, so this looks to one side of that.
 fn expect_balls_painted(tab: BrowserTab, made: [Throw]) {
   pause_halfway(tab)
-  balls = loop_of(made).frames[300].bodies.filter(body => body.thing != :roll)
+  played = record(Puzzle.pillar.courtyard(), tape_of(made))
+  balls = played.frames[300].bodies.filter(body => body.thing != :roll)
   expect Set.of(balls.map(ball => "{color_of(ball.thing)}")).size == made.size
   for ball in balls {
     (x, y) = (ball.position.x + 6.5 * ball.turn.cos(), ball.position.y + 6.5 * ball.turn.sin())
@@ -109,20 +114,23 @@ test "every ball is painted in its place, and goes back to its old one when a th
   // The last ball knocks the first. Halfway through the loop, no ghost or caption covers any ball.
   lobs = List.filled_by(6, i => Throw(250 + i * 6, 60, 60))
   made = [Throw(234, 12, 65)] + lobs + [Throw(204, 55, 35)]
-  tab = open_game_with(made)
+  tab = open_game()
+  store_tape(tab, made)
   expect_balls_painted(tab, made)
   tab.click("Take back")
   expect_balls_painted(tab, made[..7])
 }
 
 test "the keys change no throw of a full tape" {
-  tab = open_game_with(full_tape)
+  tab = open_game()
+  store_tape(tab, full_tape)
   for key in ["w", "d", "e", "t"] { tab.press(key) }
   expect throws(tab) == full_tape.map(throw => throw.summary())
 }
 
 test "a saved tape of nine throws isn't read" {
-  tab = open_game_with(full_tape)
+  tab = open_game()
+  store_tape(tab, full_tape)
   text = tab.stored(:local, "progress") else panic("nothing was saved")
   tab.store(:local, "progress", text.replace("[", `[{"tick":0,"angle":0,"strength":50},`))
   tab.reload()

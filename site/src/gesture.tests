@@ -1,20 +1,19 @@
 import random
 import test_tabs { BoundingBox, BrowserTab, css, wait }
 import ./helpers {
-  add_throw, color_at, counter, dials, open_game, open_phone, picture, set_dials, solved_save,
-  tab_of, throws,
+  color_at, counter, dials, open_game, open_phone, picture, picture_scale, play_tape, ruler,
+  set_dials, solved_save, tab_of, throws,
 }
+import ./rules/helpers as rules { hoist_throws }
 import ./rules/puzzles { Puzzle }
 import ./rules/tape { Throw }
 import ./rules/vector { Vector }
 
 with test_tabs
 
-fn scale(tab: BrowserTab) -> F64 { tab.bounding_box(picture).width / 960 }
-
 // The distances are from the thrower's hand.
 fn point(tab: BrowserTab, right: F64, up: F64) {
-  tab.point_at(picture, (92 + right) * scale(tab), (268 - up) * scale(tab))
+  tab.point_at(picture, (92 + right) * picture_scale(tab), (268 - up) * picture_scale(tab))
 }
 
 fn start_drag(tab: BrowserTab) {
@@ -35,7 +34,7 @@ test "a drag stops the tape at the throw's moment, and letting go adds it" {
 
 test "a drag on a paused tape throws at the moment that's showing" {
   tab = open_game()
-  tab.click(css(".ruler .track"))
+  tab.click(ruler)
   start_drag(tab)
   tab.pointer_up()
   expect throws(tab) == ["5.00 s · 37° · 50%"]
@@ -98,7 +97,7 @@ test "giving up a drag leaves the tape where it was paused, or lets it play on" 
   tab.pointer_up()
   expect tab.is_visible("Pause")
 
-  tab.click(css(".ruler .track"))
+  tab.click(ruler)
   start_drag(tab)
   tab.press("escape")
   tab.pointer_up()
@@ -115,21 +114,12 @@ test "a throw that's added by its key during a drag isn't added again" {
   expect throws(tab) == ["0.50 s · 37° · 50%"]
 }
 
-const hoist_throws: List<Throw> = [Throw(30, 45, 19), Throw(180, 24, 43), Throw(200, 54, 66)]
-
-// Adds the throws in Hoist on a phone, and takes the last of them back.
-fn open_after_taking_back(made: [Throw]) -> BrowserTab {
-  tab = open_phone(360, 740)
-  tab.click("Hoist")
-  for throw in made { add_throw(tab, throw.tick, throw.angle, throw.strength) }
-  tab.click("Take back")
-  wait(1s)
-  tab
-}
-
 // The press shows a moment after the pigeon is fed, and so brings the good news.
 test "a tap that brings the good news only aims, and the picture holds still" {
-  tab = open_after_taking_back(hoist_throws + [Throw(500, 35, 40)])
+  tab = open_phone(360, 740)
+  play_tape(tab, :hoist, hoist_throws + [Throw(500, 35, 40)])
+  tab.click("Take back")
+  wait(1s)
   box = tab.bounding_box(picture)
   expect not tab.is_visible("Next courtyard")
   tab.finger_down(picture, 100, 60)
@@ -212,7 +202,10 @@ test "a mouse that hasn't moved adds nothing, even if the page scrolls under it"
 }
 
 test "a pinch adds nothing, and leaves a throw that was taken back on the dials" {
-  tab = open_after_taking_back(hoist_throws)
+  tab = open_phone(360, 740)
+  play_tape(tab, :hoist, hoist_throws)
+  tab.click("Take back")
+  wait(1s)
   saved = tab.stored(:local, "progress")
   tab.finger_down(picture, 172 - 15, 97)
   tab.finger_down(picture, 172 + 15, 97, finger: 2)
@@ -231,7 +224,7 @@ test "a touch throws just if it's one finger's drag, and with more fingers it ch
   var rng = random.new(each(1, 2))
   tab = open_phone(360, 740)
   for _ in 0..12 {
-    tab.tap(css(".ruler .track"))
+    tab.tap(ruler)
     (before, count) = (dials(tab), throws(tab).size)
     var down = List<Int>(), landed = 0, steps = 0, has_moved = false
     while landed == 0 or not down.is_empty() {
@@ -280,10 +273,10 @@ test "after a second finger, nothing aims until every finger has lifted, even on
 test "a pinch with only one finger on the picture adds nothing, wherever the other is" {
   set_time_limit(120s)
   tab = open_phone(360, 900)
-  for other in [".goal", "[aria-label='Angle']", ".buttons .primary", ".ruler .track"] {
+  for other in [css(".goal"), css("[aria-label='Angle']"), css(".buttons .primary"), ruler] {
     for is_first in [true, false] {
       if is_first { tab.finger_down(picture, 170, 150) }
-      tab.finger_down(css(other), 30, 8, finger: 2)
+      tab.finger_down(other, 30, 8, finger: 2)
       if not is_first { tab.finger_down(picture, 170, 150) }
       tab.finger_move(picture, 220, 40)
       tab.finger_up()

@@ -1,38 +1,65 @@
+// What the page tests share. A test opens the game, and then may store a tape or play one.
 import json
-import test_tabs { BrowserTab, css, open_blank_tab, role, wait }
-import ./rules/helpers { tape_of }
+import test_tabs { BrowserTab, TestColor, css, open_blank_tab, role, wait }
+import ./rules/helpers { both_loops, tape_of }
 import ./rules/progress { Progress }
 import ./rules/puzzles { Puzzle }
-import ./rules/recording { Recording, record }
 import ./rules/tape { Throw }
 import ./rules/timeline { Mark, marks }
+import ./rules/vector { Vector }
 
 pub const picture = css("#courtyard")
-pub const save_notice = "Your changes couldn't be saved on this device."
+pub const ruler = css(".ruler .track")
+pub const failure_words = "Your changes couldn't be saved on this device."
 
-// Few frames a second keep the tests quick.
-pub fn open_game() -> BrowserTab {
+// In the first courtyard every one of these balls makes contacts, and the last spoils a win.
+pub const full_tape: List<Throw> = [
+  Throw(400, 12, 65),
+  Throw(440, 0, 20),
+  Throw(455, -30, 60),
+  Throw(480, -80, 10),
+  Throw(500, 10, 90),
+  Throw(520, -10, 50),
+  Throw(545, 0, 30),
+  Throw(370, 55, 35),
+]
+
+// `stored` is a saved text that's there before the page loads.
+pub fn open_game(stored: Str? = none) -> BrowserTab {
   tab = open_blank_tab()
-  tab.set_frame_rate(5)
-  tab.visit("/")
+  if stored is some(text) { tab.store(:local, "progress", text) }
+  load(tab)
   tab
 }
 
 pub fn open_phone(width: Int, height: Int) -> BrowserTab {
   tab = open_blank_tab()
   tab.add_touch_screen()
-  tab.set_frame_rate(5)
   tab.resize(width, height)
-  tab.visit("/")
+  load(tab)
   tab
 }
 
-// The color that's painted over the backdrop at a point, which is in the courtyard's units.
-pub fn color_at(tab: BrowserTab, x: F64, y: F64) -> Text {
-  wait(200ms)
-  scale = tab.bounding_box(picture).width / 960
-  color = tab.color_at(picture, x * scale, y * scale)
-  if color.a == 0 { "clear" } else { "#{color.r.hex(2)}{color.g.hex(2)}{color.b.hex(2)}" }
+// Few frames a second keep the tests quick.
+fn load(tab: BrowserTab) {
+  tab.set_frame_rate(5)
+  tab.visit("/")
+}
+
+// Puts Pillar's tape straight into storage, which is quick, earns no score and turns no dial.
+pub fn store_tape(tab: BrowserTab, made: [Throw]) {
+  tab.store(:local, "progress", `{"tapes":{"pillar":` + json.encode(tape_of(made)) + "}}")
+}
+
+// Goes to a courtyard and adds each throw with the dials, as a player would.
+pub fn play_tape(tab: BrowserTab, puzzle: Puzzle, made: [Throw]) {
+  tab.click(css(tab_of(puzzle)))
+  for throw in made { add_throw(tab, throw.tick, throw.angle, throw.strength) }
+}
+
+pub fn add_throw(tab: BrowserTab, tick: Int, angle: Int, strength: Int) {
+  set_dials(tab, tick, angle, strength)
+  tab.click("Add throw")
 }
 
 pub fn set_dials(tab: BrowserTab, tick: Int, angle: Int, strength: Int) {
@@ -41,9 +68,14 @@ pub fn set_dials(tab: BrowserTab, tick: Int, angle: Int, strength: Int) {
   tab.type("Strength", "{strength}")
 }
 
-pub fn add_throw(tab: BrowserTab, tick: Int, angle: Int, strength: Int) {
-  set_dials(tab, tick, angle, strength)
-  tab.click("Add throw")
+// A save in which these courtyards have just been solved in par.
+pub fn solved_save(puzzles: [Puzzle]) -> Text {
+  var progress = Progress()
+  for puzzle in puzzles {
+    for throw in puzzle.solution() { _ = progress.add(puzzle, throw) }
+  }
+
+  json.encode(progress)
 }
 
 pub fn dials(tab: BrowserTab) -> List<Text> { tab.texts(css(".reading")) }
@@ -60,49 +92,24 @@ pub fn award(tab: BrowserTab, puzzle: Puzzle) -> Text {
   if tab.count(badge) == 0 { "none" } else { tab.name_of(badge) }
 }
 
-// In the first courtyard every one of these balls makes contacts, and the last spoils a win.
-pub const full_tape: List<Throw> = [
-  Throw(400, 12, 65),
-  Throw(440, 0, 20),
-  Throw(455, -30, 60),
-  Throw(480, -80, 10),
-  Throw(500, 10, 90),
-  Throw(520, -10, 50),
-  Throw(545, 0, 30),
-  Throw(370, 55, 35),
-]
+// How many of the screen's pixels there are to one of the courtyard's units.
+pub fn picture_scale(tab: BrowserTab) -> F64 { tab.bounding_box(picture).width / 960 }
 
-pub fn open_game_with(made: [Throw]) -> BrowserTab {
-  tab = open_game()
-  tab.store(:local, "progress", `{"tapes":{"pillar":` + json.encode(tape_of(made)) + "}}")
-  tab
+// The colors that are painted over the backdrop at these points, which are in the courtyard's
+// units.
+pub fn colors_at(tab: BrowserTab, points: [Vector]) -> List<TestColor> {
+  wait(200ms)
+  scale = picture_scale(tab)
+  points.map(point => tab.color_at(picture, point.x * scale, point.y * scale))
 }
 
-// A save in which these courtyards have just been solved in par.
-pub fn solved_save(puzzles: [Puzzle]) -> Text {
-  var progress = Progress()
-  for puzzle in puzzles {
-    for throw in puzzle.solution() { _ = progress.add(puzzle, throw) }
-  }
-
-  json.encode(progress)
+pub fn color_at(tab: BrowserTab, x: F64, y: F64) -> Text {
+  color = colors_at(tab, [Vector(x, y)])[0]
+  if color.a == 0 { "clear" } else { "#{color.r.hex(2)}{color.g.hex(2)}{color.b.hex(2)}" }
 }
 
-pub fn open_courtyard(puzzle: Puzzle, made: [Throw]) -> BrowserTab {
-  tab = open_game()
-  tab.click(puzzle.title)
-  for throw in made { add_throw(tab, throw.tick, throw.angle, throw.strength) }
-  tab
-}
-
-// The third ball rings the bell, and so the fountain lifts the roll over the wall to the pigeon.
-pub fn open_hoist() -> BrowserTab {
-  open_courtyard(:hoist, [Throw(30, 45, 19), Throw(180, 24, 43), Throw(200, 54, 66)])
-}
-
-// These two give what the rules work out, which is what the page has to show.
-pub fn loop_of(made: [Throw]) -> Recording { record(Puzzle.pillar.courtyard(), tape_of(made)) }
-
+// The marks that the rules work out for Pillar, which are what the page has to show.
 pub fn marks_of(made: [Throw]) -> List<Mark> {
-  marks(loop_of(made[..made.size - 1]).contacts, loop_of(made).contacts)
+  (last_loop, this_loop) = both_loops(:pillar, tape_of(made))
+  marks(last_loop.contacts, this_loop.contacts)
 }

@@ -1,8 +1,8 @@
 import test_tabs { BrowserTab, css, open_tab, role, wait }
 import ./helpers {
-  add_throw, color_at, counter, dials, lines, open_courtyard, open_game, open_hoist, open_phone,
-  rows, showing,
+  add_throw, color_at, counter, dials, lines, open_game, open_phone, play_tape, rows, showing,
 }
+import ./rules/helpers as rules { hoist_throws }
 import ./rules/tape { Throw }
 
 with test_tabs
@@ -21,7 +21,8 @@ fn names_in(tab: BrowserTab, lane: Str) -> List<Text> {
 
 test "a winning throw keeps its four hits, through adding a throw and taking it back" {
   set_time_limit(120s)
-  tab = open_courtyard(:pillar, [Throw(30, 12, 65)])
+  tab = open_game()
+  play_tape(tab, :pillar, [Throw(30, 12, 65)])
   expect rows(tab).size == 9 and hidden(tab) == [] and not tab.is_checked(switch)
 
   tab.click(switch)
@@ -46,7 +47,8 @@ test "a winning throw keeps its four hits, through adding a throw and taking it 
 
 test "hits on the hoist stay, and so do the lines and the bars" {
   set_time_limit(120s)
-  tab = open_hoist()
+  tab = open_game()
+  play_tape(tab, :hoist, hoist_throws)
   all_lines = lines(tab)
   bars = ["Gate", "Fountain", "Pigeon"].flat_map(lane => names_in(tab, lane))
   expect all_lines.size == 5 and bars.size == 3
@@ -63,7 +65,8 @@ test "hits on the hoist stay, and so do the lines and the bars" {
 test "a line narrows what's left, and neither the switch nor Show all undoes the other" {
   set_time_limit(120s)
   line = "5.28 s: The roll changes ball 2"
-  tab = open_hoist()
+  tab = open_game()
+  play_tape(tab, :hoist, hoist_throws)
   tab.click(switch)
   (left, before) = (rows(tab), dials(tab))
   tab.click(line)
@@ -98,7 +101,8 @@ test "the switch lasts through changing courtyard, but not through a reload" {
 }
 
 test "the keyboard works the switch while the tape plays on, and nothing is saved" {
-  tab = open_courtyard(:wall, [Throw(30, 45, 22), Throw(150, 12, 78)])
+  tab = open_game()
+  play_tape(tab, :wall, [Throw(30, 45, 22), Throw(150, 12, 78)])
   saved = tab.stored(:local, "progress")
   wait(3s)
   before = counter(tab)
@@ -137,7 +141,8 @@ test "the switch lasts through erasing, and belongs to its own tab" {
 }
 
 test "the rows that are left begin in view, however far the list was scrolled" {
-  tab = open_hoist()
+  tab = open_game()
+  play_tape(tab, :hoist, hoist_throws)
   tab.resize(1280, 800)
   tab.scroll_by(css(".rows"), 0, 2000)
   tab.click(switch)
@@ -146,7 +151,8 @@ test "the rows that are left begin in view, however far the list was scrolled" {
 }
 
 test "the flag stays on a first difference that's a bounce, and no other row is taken for it" {
-  tab = open_courtyard(:pillar, [Throw(30, 12, 65), Throw(540, 0, 20)])
+  tab = open_game()
+  play_tape(tab, :pillar, [Throw(30, 12, 65), Throw(540, 0, 20)])
   flag = tab.bounding_box(css(".flag"))
   expect tab.texts(css(".first-departure")) == ["Ball 2 hits the cobbles"]
 
@@ -174,7 +180,8 @@ test "an empty list says that nothing was touched only if nothing was" {
 }
 
 test "a hidden bounce is still ringed in the picture" {
-  tab = open_courtyard(:pillar, [Throw(300, 0, 20)])
+  tab = open_game()
+  play_tape(tab, :pillar, [Throw(300, 0, 20)])
   tab.click(switch)
   tab.click(css(".departure button"))
   expect color_at(tab, 221 + 26, 481) == "#ffc65c"

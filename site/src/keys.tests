@@ -1,5 +1,5 @@
 import test_tabs { css }
-import ./helpers { counter, dials, full_tape, open_game, open_game_with, throws }
+import ./helpers { counter, dials, full_tape, open_game, ruler, store_tape, throws }
 
 with test_tabs
 
@@ -36,7 +36,8 @@ test "the keys do nothing while the help is open" {
 }
 
 test "a full tape can be stepped through from the keyboard" {
-  tab = open_game_with(full_tape)
+  tab = open_game()
+  store_tape(tab, full_tape)
   tab.press_in(css(".departure button"), "enter")
   tab.press("f")
   expect counter(tab) == "6.85 s"
@@ -44,14 +45,14 @@ test "a full tape can be stepped through from the keyboard" {
 
 test "on any tape, the keyboard goes a tick at a time from end to end, and moves no throw" {
   made = full_tape[..each(0, 7, 8)]
-  tab = open_game_with(made)
+  tab = open_game()
+  store_tape(tab, made)
   before = dials(tab)
   for (share, keys, shown) in [
     (0.0, "bf", ["0.00 s", "0.02 s"]),
     (0.5, "ffb", ["5.02 s", "5.03 s", "5.02 s"]),
     (0.997, "ffb", ["9.98 s", "9.98 s", "9.97 s"]),
   ] {
-    ruler = css(".ruler .track")
     tab.point_at(ruler, max(tab.bounding_box(ruler).width * share, 0.4), 8)
     tab.pointer_down()
     tab.pointer_up()

@@ -1,15 +1,14 @@
 import test_tabs { BrowserTab, css, role, wait }
 import ./helpers {
-  add_throw, counter, dials, full_tape, marks_of, open_courtyard, open_game, open_game_with,
-  open_hoist, open_phone, throws,
+  add_throw, counter, dials, full_tape, marks_of, open_game, open_phone, play_tape, ruler,
+  store_tape, throws,
 }
 import ./rules/contact { Thing }
+import ./rules/helpers as rules { hoist_throws }
 import ./rules/puzzles { Puzzle }
 import ./rules/tape { Throw, time_text }
 
 with test_tabs
-
-const ruler = css(".ruler .track")
 
 // The tick that an element stands at, going by the ruler. `share` says how far across it to look.
 fn tick_under(tab: BrowserTab, target: Str, share: F64 = 0.5) -> F64 {
@@ -141,7 +140,8 @@ test "each lane has its own ball's launch and contacts, and the next ball waits 
 
 test "on a full tape, every lane has just its own contacts, each at its tick" {
   set_time_limit(120s)
-  tab = open_game_with(full_tape)
+  tab = open_game()
+  store_tape(tab, full_tape)
   all_marks = marks_of(full_tape)
   for number in 0..=8 {
     (thing, name) = if number == 0 {
@@ -163,7 +163,8 @@ test "on a full tape, every lane has just its own contacts, each at its tick" {
 }
 
 test "on a full tape, every launch is at its tick, and the flag is on the eighth ball's contact" {
-  tab = open_game_with(full_tape)
+  tab = open_game()
+  store_tape(tab, full_tape)
   expect throws(tab) == full_tape.map(throw => throw.summary())
   for index, throw in full_tape {
     expect tick_under(tab, css("[aria-label='Ball {index + 1}'] .flight"), share: 0.0)
@@ -204,13 +205,15 @@ test "a courtyard has lanes for just the gate, fountain and pigeon that it has" 
     (Puzzle.fountain, "Fountain Pigeon"),
     (Puzzle.hoist, "Gate Fountain Pigeon"),
   )
-  tab = open_courtyard(puzzle, [])
+  tab = open_game()
+  tab.click(puzzle.title)
   expect names(tab).join(" ") == "{expected} Roll Ball 1" and tab.count(css(".stretch")) == 0
 }
 
 test "each bar is named and drawn over its stretch, and taking back brings back the earlier ones" {
   set_time_limit(120s)
-  tab = open_hoist()
+  tab = open_game()
+  play_tape(tab, :hoist, hoist_throws)
   earlier: List<Text> = [
     "The gate is open from 1.43 s to the end: 86 600",
     "The fountain is on from 3.70 s to 5.70 s: 222 342",
@@ -231,12 +234,14 @@ test "each bar is named and drawn over its stretch, and taking back brings back 
 }
 
 test "a lane may have only an outline" {
-  tab = open_courtyard(:pillar, [Throw(30, 12, 65), Throw(10, 47, 29)])
+  tab = open_game()
+  play_tape(tab, :pillar, [Throw(30, 12, 65), Throw(10, 47, 29)])
   expect bars(tab) == ["The pigeon is fed from 2.27 s to the end (last loop): 136 600"]
 }
 
 test "a bar and an outline of the same moments each show their own tooltip" {
-  tab = open_courtyard(:bell, [Throw(30, 24, 37), Throw(90, 36, 85), Throw(180, 33, 95)])
+  tab = open_game()
+  play_tape(tab, :bell, [Throw(30, 24, 37), Throw(90, 36, 85), Throw(180, 33, 95)])
   tab.resize(1280, 800)
   for words in [
     "The gate is open from 2.12 s to 5.85 s",
@@ -250,14 +255,16 @@ test "a bar and an outline of the same moments each show their own tooltip" {
 
 // In the drawing, 20 is shut and 0 is wide open.
 test "the gate's bar is as high as the gate" {
-  tab = open_courtyard(:gate, [Throw(150, 12, 62), Throw(30, 45, 31)])
+  tab = open_game()
+  play_tape(tab, :gate, [Throw(150, 12, 62), Throw(30, 45, 31)])
   corners = tab.attribute(css(".stretch-open:first-child polygon"), "points") else ""
   expect corners.starts_with("0,20 0,19 1,19 1,18 2,18 ") and corners.contains(" 6,13 7,13 7,14 ")
   expect corners.ends_with(" 12,19 13,19 13,20")
 }
 
 test "pressing a bar's lane moves the playhead to the pointer, on a bar or off it" {
-  tab = open_hoist()
+  tab = open_game()
+  play_tape(tab, :hoist, hoist_throws)
   before = dials(tab)
   length = tab.bounding_box(ruler).width
   for lane in ["Gate", "Fountain", "Pigeon"] {

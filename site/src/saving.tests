@@ -1,5 +1,5 @@
-import test_tabs { BrowserTab, css, open_blank_tab, wait }
-import ./helpers { add_throw, award, dials, open_game, open_game_with, save_notice, tab_of, throws }
+import test_tabs { BrowserTab, css, wait }
+import ./helpers { add_throw, award, dials, failure_words, open_game, store_tape, tab_of, throws }
 import ./rules/drawn_saves { Kept, drawn_save }
 import ./rules/puzzles { Puzzle }
 import ./rules/tape { Throw }
@@ -13,14 +13,6 @@ const gate_is_damaged = """
     "fewest_throws": \{"pillar": 1, "gate": 2}}
   """
 
-fn open_save(text: Str) -> BrowserTab {
-  tab = open_blank_tab()
-  tab.set_frame_rate(5)
-  tab.store(:local, "progress", text)
-  tab.visit("/")
-  tab
-}
-
 fn throws_in(tab: BrowserTab, puzzle: Puzzle) -> List<Text> {
   tab.click(css(tab_of(puzzle)))
   throws(tab)
@@ -31,7 +23,7 @@ fn messages(tab: BrowserTab) -> List<Text> { tab.texts(css(".alert p")) }
 const about_gate = "Some saved progress couldn't be read: Gate."
 
 test "a damaged tape starts blank, and the other tapes and every star are kept" {
-  tab = open_save(gate_is_damaged)
+  tab = open_game(stored: gate_is_damaged)
   expect throws(tab) == ["0.50 s · 12° · 65%"] and award(tab, :pillar) == "solved in par"
   expect throws_in(tab, :gate).is_empty() and award(tab, :gate) == "solved in par"
   expect tab.stored(:local, "progress") == gate_is_damaged
@@ -46,7 +38,7 @@ test "a damaged tape starts blank, and the other tapes and every star are kept" 
 }
 
 test "a best score of -3 earns no award" {
-  expect award(open_save(`{"tapes":{},"fewest_throws":{"pillar":-3}}`), :pillar) == "none"
+  expect award(open_game(stored: `{"tapes":{},"fewest_throws":{"pillar":-3}}`), :pillar) == "none"
 }
 
 fn expect_shown(tab: BrowserTab, kept: [Kept]) {
@@ -68,7 +60,7 @@ test "whatever is damaged, the rest is kept on opening and by the next save" {
   set_time_limit(120s)
   (seed, change) = each((32, Change.add), (1, Change.take_back), (2, Change.erase))
   save = drawn_save(seed)
-  tab = open_save(save.text)
+  tab = open_game(stored: save.text)
   expect_shown(tab, save.kept)
   expect tab.stored_keys(:local) == ["progress"] and tab.stored(:local, "progress") == save.text
 
@@ -104,7 +96,7 @@ test "whatever is damaged, the rest is kept on opening and by the next save" {
 }
 
 test "a key that changes nothing leaves a damaged save as it is" {
-  tab = open_save(gate_is_damaged)
+  tab = open_game(stored: gate_is_damaged)
   tab.click(css(tab_of(:gate)))
   tab.press("z")
   expect tab.stored_keys(:local) == ["progress"]
@@ -113,14 +105,14 @@ test "a key that changes nothing leaves a damaged save as it is" {
 
 test "taking back the only throw that could be read is saved too" {
   text = `{"tapes":{"pillar":{"throws":[{"tick":30,"angle":12,"strength":65}]},"gate":7}}`
-  tab = open_save(text)
+  tab = open_game(stored: text)
   tab.click("Take back")
   tab.reload()
   expect throws(tab).is_empty() and tab.stored(:local, "progress.unread") == text
 }
 
 test "a save keeps the sound parts of a text that another tab has just damaged" {
-  tab = open_save(`{"tapes":{}}`)
+  tab = open_game(stored: `{"tapes":{}}`)
   tab.click("Bell")
   tab.store(:local, "progress", gate_is_damaged, is_heard: each(true, false))
   add_throw(tab, 30, 24, 37)
@@ -129,14 +121,16 @@ test "a save keeps the sound parts of a text that another tab has just damaged" 
 }
 
 test "a change is saved even if it leads back to what this tab had before the damage" {
-  tab = open_save(`{"tapes":{"pillar":{"throws":[]}},"fewest_throws":{"pillar":1,"gate":2}}`)
+  tab = open_game(
+    stored: `{"tapes":{"pillar":{"throws":[]}},"fewest_throws":{"pillar":1,"gate":2}}`
+  )
   tab.store(:local, "progress", gate_is_damaged)
   tab.click("Take back")
   expect throws(tab).is_empty() and tab.stored(:local, "progress.unread") == gate_is_damaged
 }
 
 test "two tabs that opened a damaged save lose neither its sound parts nor each other's throws" {
-  (first, second) = (open_save(gate_is_damaged), open_game())
+  (first, second) = (open_game(stored: gate_is_damaged), open_game())
   add_throw(first, 60, 1, 20)
   add_throw(second, 120, 2, 20)
   expect throws(first) == ["0.50 s · 12° · 65%", "1.00 s · 1° · 20%", "2.00 s · 2° · 20%"]
@@ -144,7 +138,7 @@ test "two tabs that opened a damaged save lose neither its sound parts nor each 
 }
 
 test "a damaged save can be played while nothing can be saved, and is copied once something can" {
-  tab = open_save(gate_is_damaged)
+  tab = open_game(stored: gate_is_damaged)
   tab.set_storage_full(true)
   for _ in 0..2 { tab.click("Add throw") }
   expect throws(tab).size == 3 and tab.stored(:local, "progress") == gate_is_damaged
@@ -156,7 +150,7 @@ test "a damaged save can be played while nothing can be saved, and is copied onc
 }
 
 test "the message is there on each visit, until a save replaces the damaged text" {
-  tab = open_save(gate_is_damaged)
+  tab = open_game(stored: gate_is_damaged)
   expect messages(tab) == [about_gate]
   tab.reload()
   tab.click("Bell")
@@ -169,7 +163,7 @@ test "the message is there on each visit, until a save replaces the damaged text
 }
 
 test "dismissing the message saves nothing, and doesn't hide later damage" {
-  tab = open_save(gate_is_damaged)
+  tab = open_game(stored: gate_is_damaged)
   tab.click("Dismiss")
   tab.click("Bell")
   expect messages(tab).is_empty() and tab.stored(:local, "progress") == gate_is_damaged
@@ -182,8 +176,8 @@ test "dismissing the message saves nothing, and doesn't hide later damage" {
 
 test "the message names each damaged courtyard once, in the order of the tabs" {
   throw = `{"tick":30,"angle":12,"strength":65}`
-  tab = open_save(
-    `{"tapes":{"wall":{"throws":[`
+  tab = open_game(
+    stored: `{"tapes":{"wall":{"throws":[`
       + List.filled(9, throw).join(",")
       + `]},"pillar":{"throws":[`
       + throw
@@ -215,7 +209,7 @@ test "the message names just the damaged courtyards of any save" {
 
 test "a text that isn't a save leaves every courtyard blank, and the page says so" {
   text = each("not a save", "")
-  tab = open_save(text)
+  tab = open_game(stored: text)
   expect messages(tab) == ["Your saved progress couldn't be read."]
   expect_shown(tab, List.filled(6, Kept {}))
   tab.click("Add throw")
@@ -224,11 +218,13 @@ test "a text that isn't a save leaves every courtyard blank, and the page says s
 
 test "a first visit and a sound save get no message" {
   expect messages(open_game()).is_empty()
-  expect messages(open_game_with([Throw(30, 12, 65)])).is_empty()
+  tab = open_game()
+  store_tape(tab, [Throw(30, 12, 65)])
+  expect messages(tab).is_empty()
 }
 
 test "a double click on Take back is still one click when the message goes and the page moves" {
-  tab = open_save(gate_is_damaged)
+  tab = open_game(stored: gate_is_damaged)
   tab.resize(1280, 800)
   tab.double_click("Take back")
   expect messages(tab).is_empty() and throws(tab).is_empty()
@@ -253,7 +249,7 @@ test "once there's room, a tab saves what was waiting, and keeps another tab's w
   add_throw(tabs[0], 150, 12, 62)
   for _ in 0..2 {
     for tab in tabs {
-      expect not tab.is_visible(save_notice)
+      expect not tab.is_visible(failure_words)
       expect_tape(tab, :pillar, [Throw(60, 1, 20)])
       expect_tape(tab, :bell, [Throw(30, 24, 37)])
       expect_tape(tab, :gate, [Throw(30, 45, 31), Throw(150, 12, 62)])
@@ -285,12 +281,12 @@ test "the notice comes back for each change that can't be saved, and goes with o
   tab.set_storage_full(true)
   add_throw(tab, 590, 0, 10)
   tab.click("Dismiss")
-  expect not tab.is_visible(save_notice)
+  expect not tab.is_visible(failure_words)
   add_throw(tab, 30, 12, 65)
-  expect tab.is_visible(save_notice)
+  expect tab.is_visible(failure_words)
   tab.set_storage_full(false)
   add_throw(tab, 595, 0, 10)
-  expect not tab.is_visible(save_notice)
+  expect not tab.is_visible(failure_words)
   tab.reload()
   expect_tape(tab, :pillar, [Throw(590, 0, 10), Throw(30, 12, 65), Throw(595, 0, 10)])
   expect award(tab, :pillar) == "solved"
@@ -304,7 +300,7 @@ test "a waiting tape that has lost to another tab's stays lost, and its star is 
   first.set_storage_full(false)
   add_throw(second, 60, 1, 20)
   second.click("Take back")
-  expect throws(first).is_empty() and first.is_visible(save_notice)
+  expect throws(first).is_empty() and first.is_visible(failure_words)
   add_throw(first, 590, 0, 10)
   expect_tape(second, :pillar, [Throw(590, 0, 10)])
   expect award(second, :pillar) == "solved in par"
@@ -323,7 +319,8 @@ test "a waiting tape loses even to a write that this tab hasn't heard of" {
 }
 
 test "a waiting tape outlasts storage being cleared to make room, or damaged" {
-  tab = open_game_with([Throw(60, 1, 20)])
+  tab = open_game()
+  store_tape(tab, [Throw(60, 1, 20)])
   tab.set_storage_full(true)
   add_throw(tab, 120, 2, 20)
   tab.set_storage_full(false)
@@ -339,12 +336,12 @@ test "a choice of courtyard that can't be saved gets the one notice, and waits t
   tab = open_game()
   tab.set_storage_full(true)
   tab.click("Gate")
-  expect tab.texts(css("[role=alert] p")) == [save_notice]
+  expect tab.texts(css("[role=alert] p")) == [failure_words]
   tab.click("Add throw")
   expect tab.count(css("[role=alert]")) == 1
   tab.set_storage_full(false)
   tab.click("Add throw")
-  expect not tab.is_visible(save_notice)
+  expect not tab.is_visible(failure_words)
   tab.reload()
   expect tab.is_visible("Par 2") and throws(tab).size == 2
 }
@@ -358,11 +355,12 @@ test "a change that leads back to an earlier unsaved tape is still saved" {
   add_throw(second, 120, 2, 20)
   first.click("Take back")
   expect_tape(second, :pillar, [Throw(60, 1, 20)])
-  expect not first.is_visible(save_notice)
+  expect not first.is_visible(failure_words)
 }
 
 test "an open tab keeps its tapes if the text stops being a save, and saves them again" {
-  tab = open_game_with([Throw(60, 1, 20)])
+  tab = open_game()
+  store_tape(tab, [Throw(60, 1, 20)])
   tab.store(:local, "progress", "not a save")
   add_throw(tab, 120, 2, 20)
   tab.reload()
@@ -370,7 +368,7 @@ test "an open tab keeps its tapes if the text stops being a save, and saves them
 }
 
 test "throws that were waiting on a text that isn't a save outlast another tab's replacing it" {
-  (first, second) = (open_save("not a save"), open_game())
+  (first, second) = (open_game(stored: "not a save"), open_game())
   first.set_storage_full(true)
   for _ in 0..2 { first.click("Add throw") }
   first.set_storage_full(false)

@@ -1,9 +1,9 @@
-import test_tabs { BrowserTab, css, wait }
-import ./helpers { add_throw, color_at, open_courtyard, open_game, open_hoist, picture, set_dials }
+import test_tabs { BrowserTab, css }
+import ./helpers { color_at, colors_at, open_game, play_tape, set_dials }
 import ./rules/contact { Thing }
+import ./rules/helpers as rules { hoist_throws, tape_of }
 import ./rules/puzzles { Puzzle }
 import ./rules/recording { record }
-import ./rules/helpers as rules
 import ./rules/tape { Throw }
 import ./rules/vector { Vector }
 
@@ -11,19 +11,12 @@ with test_tabs
 
 const label_color = "#fffaf0"
 
-fn aim_at_hoists_bell() -> BrowserTab {
-  tab = open_game()
-  tab.resize(1280, 800)
-  tab.click("Hoist")
-  add_throw(tab, 30, 45, 19)
-  add_throw(tab, 180, 24, 43)
-  set_dials(tab, 200, 54, 66)
-  tab
-}
-
 // The dots end at about (212, 150), and the bell is at (240, 130).
 test "the aim's label is up beside the bell, and leaves the bell, the ball and the chain in view" {
-  tab = aim_at_hoists_bell()
+  tab = open_game()
+  tab.resize(1280, 800)
+  play_tape(tab, :hoist, hoist_throws[..2])
+  set_dials(tab, 200, 54, 66)
   expect color_at(tab, 187, 118) == label_color
   expect color_at(tab, 240, 125) == "#f0b53c"
   expect color_at(tab, 212, 156) != label_color
@@ -36,13 +29,9 @@ test "the aim's label is up beside the bell, and leaves the bell, the ball and t
 // Looks along part of the line from the bell to what it works. A link with no gaps would look
 // solid.
 fn link(tab: BrowserTab, bell: Vector, end: Vector) -> Text {
-  wait(200ms)
-  scale = tab.bounding_box(picture).width / 960
-  colors = List.filled_by(22, step => {
-    point = bell + (end - bell) * 0.6 + (end - bell).direction() * F64(step)
-    tab.color_at(picture, point.x * scale, point.y * scale)
-  })
-
+  way = end - bell
+  colors =
+    colors_at(tab, List.filled_by(22, step => bell + way * 0.6 + way.direction() * F64(step)))
   expect colors.any(color => color.a == 0)
   if colors.any(color => (color.r, color.g, color.b) == (0xb0, 0x1f, 0xe0)) { return "lit" }
   if colors.any(color => color.a > 100 and color.b > color.r) { "unlit" } else { "none" }
@@ -50,8 +39,9 @@ fn link(tab: BrowserTab, bell: Vector, end: Vector) -> Text {
 
 test "Hoist's link from the bell to the fountain lights up on the way to feeding the pigeon" {
   set_time_limit(120s)
-  tab = aim_at_hoists_bell()
-  tab.click("Add throw")
+  tab = open_game()
+  tab.resize(1280, 800)
+  play_tape(tab, :hoist, hoist_throws)
   for (tick, shown) in [(210, "unlit"), (270, "lit"), (360, "unlit")] {
     tab.type("Moment", "{tick}")
     expect link(tab, Vector(240, 130), Vector(560, 472)) == shown
@@ -69,13 +59,12 @@ test "each bell's link is lit from the tick after it's rung, for just two second
     (Puzzle.hoist, Vector(240, 130), Vector(560, 472)),
   )
   ringer = puzzle.solution()[puzzle.par() - 1]
-  contacts = record(puzzle.courtyard(), rules.tape_of([ringer])).contacts
+  contacts = record(puzzle.courtyard(), tape_of([ringer])).contacts
   rung = contacts.first_where(contact => contact.other == :prop(:bell)) else panic("it missed")
 
   tab = open_game()
   tab.resize(1280, 800)
-  tab.click(puzzle.title)
-  add_throw(tab, ringer.tick, ringer.angle, ringer.strength)
+  play_tape(tab, puzzle, [ringer])
   tab.type("Angle", "-85")
   for (later, shown) in [(0, "unlit"), (1, "lit"), (120, "lit"), (121, "unlit")] {
     tab.type("Moment", "{rung.tick + later}")
@@ -85,23 +74,20 @@ test "each bell's link is lit from the tick after it's rung, for just two second
 
 // Looks along part of a circle, since a cause's ring has gaps.
 fn has_ring(tab: BrowserTab, center: Vector, radius: F64) -> Bool {
-  wait(200ms)
-  scale = tab.bounding_box(picture).width / 960
-  [0.0, -4.0, -8.0, 4.0].any(along => {
-    point = center + Vector.at_angle(180 + (along / radius).to_degrees()) * radius
-    color = tab.color_at(picture, point.x * scale, point.y * scale)
-    (color.r, color.g, color.b) == (0x6f, 0xe0, 0xff)
-  })
+  angles = [0.0, -4.0, -8.0, 4.0].map(along => 180 + (along / radius).to_degrees())
+  colors = colors_at(tab, angles.map(angle => center + Vector.at_angle(angle) * radius))
+  colors.any(color => (color.r, color.g, color.b) == (0x6f, 0xe0, 0xff))
 }
 
 fn place_in_hoist(thing: Thing, tick: Int) -> Vector {
-  played = record(Puzzle.hoist.courtyard(), rules.tape_of(Puzzle.hoist.solution()))
+  played = record(Puzzle.hoist.courtyard(), tape_of(hoist_throws))
   played.frames[tick].body(thing)?.position else panic("it isn't there")
 }
 
 test "the picture rings a chosen line's thing and its cause, wherever the tape is" {
   set_time_limit(120s)
-  tab = open_hoist()
+  tab = open_game()
+  play_tape(tab, :hoist, hoist_throws)
   tab.resize(1280, 800)
   tab.click("4.18 s: The fountain changes the roll")
   expect has_ring(tab, place_in_hoist(:roll, 251), 24) and has_ring(tab, Vector(560, 426), 62)
@@ -123,7 +109,8 @@ test "the picture rings a chosen line's thing and its cause, wherever the tape i
 }
 
 test "the basket, the gate and the pigeon are ringed where they stand" {
-  tab = open_courtyard(:gate, [Throw(150, 12, 62), Throw(30, 45, 31)])
+  tab = open_game()
+  play_tape(tab, :gate, [Throw(150, 12, 62), Throw(30, 45, 31)])
   tab.resize(1280, 800)
   tab.click("1.55 s: The basket changes the gate")
   expect has_ring(tab, Vector(290, 452), 56) and has_ring(tab, Vector(690, 426), 27)
@@ -132,17 +119,19 @@ test "the basket, the gate and the pigeon are ringed where they stand" {
 }
 
 test "balls that are only just being thrown are ringed at the hand" {
-  tab = open_courtyard(:pillar, [Throw(599, 0, 50), Throw(599, 10, 50)])
+  tab = open_game()
+  play_tape(tab, :pillar, [Throw(599, 0, 50), Throw(599, 10, 50)])
   tab.resize(1280, 800)
   tab.click("9.98 s: Ball 2 changes ball 1")
   expect has_ring(tab, Vector(92, 268), 19) and has_ring(tab, Vector(92, 268), 26)
 }
 
 test "the flag's own ring doesn't hide those of a line at the same contact" {
-  tab = open_courtyard(:pillar, [Throw(30, 12, 65), Throw(10, 47, 29)])
+  tab = open_game()
+  play_tape(tab, :pillar, [Throw(30, 12, 65), Throw(10, 47, 29)])
   tab.resize(1280, 800)
   tab.click("0.58 s: Ball 2 changes ball 1")
-  played = record(Puzzle.pillar.courtyard(), rules.tape_of([Throw(30, 12, 65), Throw(10, 47, 29)]))
+  played = record(Puzzle.pillar.courtyard(), tape_of([Throw(30, 12, 65), Throw(10, 47, 29)]))
   center = played.frames[35].body(:ball(1))?.position else panic("it isn't there")
   for degrees in 0..360 by 30 {
     point = center + Vector.at_angle(F64(degrees)) * 19.0
