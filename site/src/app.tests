@@ -261,6 +261,8 @@ test "with six stars, every tab is in view, and the picture and Add throw still 
   tab.reload()
   expect tab.texts(css("[aria-selected=true]")) == ["Hoist"] and tab.count(css(".star")) == 6
   for width in [320, 360, 700, 1280] {
+    // A reload may leave a phone scrolled by one line, which a wider window mustn't inherit.
+    if width > 360 { tab.scroll_by(css("h1"), 0, -100) }
     tab.resize(width, 740)
     expect_tabs_in_view(tab, width)
     button = tab.bounding_box("Add throw")
