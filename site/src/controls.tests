@@ -1,5 +1,5 @@
 import test_tabs
-import ./helpers { add_throw, color_at, dials, full_tape, open_game, play_tape, store_tape, throws }
+import ./helpers { add_throw, dials, full_tape, open_game, play_tape, store_tape, throws }
 import ./rules/helpers as rules { hoist_throws }
 import ./rules/tape { Throw }
 
@@ -10,16 +10,6 @@ test "the buttons turn a dial one step, and stop at its ends" {
   tab.type("Strength", "100")
   for button in ["Moment up", "Angle down", "Strength up"] { tab.click(button) }
   expect dials(tab) == ["0.52 s", "34°", "100%"]
-}
-
-// Half a second after a level throw at 340 units a second, a ball has gone 170 and dropped 88.
-test "a ball flies from its moment on, and not before" {
-  tab = open_game()
-  add_throw(tab, 120, 0, 40)
-  tab.type("Moment", "30")
-  expect color_at(tab, 92 + 170, 268 + 88) == "clear"
-  tab.type("Moment", "150")
-  expect color_at(tab, 92 + 170 + 6.5, 268 + 88) == "#ff6b5e"
 }
 
 test "taking a throw back puts it on the dials again" {

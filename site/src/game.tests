@@ -1,10 +1,5 @@
 import test_tabs { BrowserTab, css }
-import ./colors { color_of }
-import ./helpers { add_throw, color_at, full_tape, open_game, ruler, store_tape, throws }
-import ./rules/helpers as rules { tape_of }
-import ./rules/puzzles { Puzzle }
-import ./rules/recording { record }
-import ./rules/tape { Throw }
+import ./helpers { add_throw, full_tape, open_game, ruler, store_tape, throws }
 
 with test_tabs
 
@@ -74,10 +69,8 @@ test "the game can be played when nothing can be saved" {
   expect throws(tab).size == 2
 }
 
-fn pause_halfway(tab: BrowserTab) { tab.click(ruler) }
-
 fn timeline_and_list(tab: BrowserTab) -> Text {
-  pause_halfway(tab)
+  tab.click(ruler)
   tab.screen().cut_text("Loop ").1 else panic("the timeline has no heading")
 }
 
@@ -96,36 +89,6 @@ test "each throw that's taken back restores the timeline and the list, from a fu
     tab.click("Take back")
     expect timeline_and_list(tab) == before
   }
-}
-
-// A ball's number is painted in its middle and turns with it, so this looks to one side of that.
-fn expect_balls_painted(tab: BrowserTab, made: [Throw]) {
-  pause_halfway(tab)
-  played = record(Puzzle.pillar.courtyard(), tape_of(made))
-  balls = played.frames[300].bodies.filter(body => body.thing != :roll)
-  expect Set.of(balls.map(ball => "{color_of(ball.thing)}")).size == made.size
-  for ball in balls {
-    (x, y) = (ball.position.x + 6.5 * ball.turn.cos(), ball.position.y + 6.5 * ball.turn.sin())
-    expect color_at(tab, x, y) == color_of(ball.thing)
-  }
-}
-
-test "every ball is painted in its place, and goes back to its old one when a throw is taken back" {
-  // The last ball knocks the first. Halfway through the loop, no ghost or caption covers any ball.
-  lobs = List.filled_by(6, i => Throw(250 + i * 6, 60, 60))
-  made = [Throw(234, 12, 65)] + lobs + [Throw(204, 55, 35)]
-  tab = open_game()
-  store_tape(tab, made)
-  expect_balls_painted(tab, made)
-  tab.click("Take back")
-  expect_balls_painted(tab, made[..7])
-}
-
-test "the keys change no throw of a full tape" {
-  tab = open_game()
-  store_tape(tab, full_tape)
-  for key in ["w", "d", "e", "t"] { tab.press(key) }
-  expect throws(tab) == full_tape.map(throw => throw.summary())
 }
 
 test "a saved tape of nine throws isn't read" {

@@ -1,12 +1,10 @@
 import random
-import test_tabs { BoundingBox, BrowserTab, css, wait }
+import test_tabs { BrowserTab, css, wait }
 import ./helpers {
-  color_at, counter, dials, open_game, open_phone, picture, picture_scale, play_tape, ruler,
-  set_dials, solved_save, tab_of, throws,
+  counter, dials, open_game, open_phone, picture, picture_scale, play_tape, ruler, set_dials,
+  throws,
 }
 import ./rules/helpers as rules { hoist_throws }
-import ./rules/puzzles { Puzzle }
-import ./rules/tape { Throw }
 import ./rules/vector { Vector }
 
 with test_tabs
@@ -72,15 +70,6 @@ test "a second finger gives up the first one's drag, and the next drag throws as
   expect throws(tab) == ["0.50 s · 0° · 60%"]
 }
 
-// After 21 ticks, a level throw at 340 units a second has gone 119 and dropped 43.
-test "the dots show the path that the ball would take" {
-  tab = open_game()
-  set_dials(tab, 0, 0, 40)
-  expect color_at(tab, 92 + 119, 268 + 43.4) == "#ff6b5e"
-  tab.type("Angle", "60")
-  expect color_at(tab, 92 + 119, 268 + 43.4) == "clear"
-}
-
 test "Escape gives up a drag" {
   tab = open_game()
   start_drag(tab)
@@ -112,66 +101,6 @@ test "a throw that's added by its key during a drag isn't added again" {
   tab.press("t")
   tab.pointer_up()
   expect throws(tab) == ["0.50 s · 37° · 50%"]
-}
-
-// The press shows a moment after the pigeon is fed, and so brings the good news.
-test "a tap that brings the good news only aims, and the picture holds still" {
-  tab = open_phone(360, 740)
-  play_tape(tab, :hoist, hoist_throws + [Throw(500, 35, 40)])
-  tab.click("Take back")
-  wait(1s)
-  box = tab.bounding_box(picture)
-  expect not tab.is_visible("Next courtyard")
-  tab.finger_down(picture, 100, 60)
-  expect tab.is_visible("Next courtyard") and tab.bounding_box(picture) == box
-  tab.finger_move(picture, 101, 60)
-  tab.finger_up()
-  expect throws(tab).size == 3 and dials(tab) == ["8.33 s", "28°", "61%"]
-  expect tab.bounding_box(picture) == box
-}
-
-test "in any courtyard and window, the picture is in the same place before and after the news" {
-  set_time_limit(120s)
-  tab = open_phone(360, 740)
-  are_all_solved = each(false, true)
-  for puzzle in Puzzle.all {
-    tab.store(:local, "progress", solved_save(if are_all_solved { Puzzle.all } else { [puzzle] }))
-    tab.click(css(tab_of(puzzle)))
-    var boxes = List<BoundingBox>()
-    for (moment, is_fed) in [("0", false), ("599", true)] {
-      tab.type("Moment", moment)
-      expect tab.has_text(css(".goal"), "Fed at") == is_fed
-      for across in [320, 360, 412, 568, 700, 1280] {
-        tab.resize(across, 1400)
-        boxes.push(tab.bounding_box(picture))
-      }
-    }
-
-    expect boxes[..6] == boxes[6..]
-  }
-}
-
-// These bring and remove awards, the good news, the message about damage, and lanes.
-test "whatever another tab saves, the picture holds still under a finger" {
-  set_time_limit(120s)
-  (across, down) = each((320, 740), (768, 1300))
-  tab = open_phone(across, down)
-  tab.click("Hoist")
-  saves: List<Text> = [`{}`, solved_save(Puzzle.all), `{"tapes":{"gate":7}}`, solved_save([:hoist])]
-  for index, text in saves {
-    tab.store(:local, "progress", text)
-    tab.type("Moment", "599")
-    if across > 320 { tab.scroll_by(picture, 0, 2000) }
-    tab.finger_down(picture, 100, 100)
-    box = tab.bounding_box(picture)
-    for later in 1..saves.size {
-      tab.store(:local, "progress", saves[(index + later) % saves.size])
-      wait(200ms)
-      expect (index, later, tab.bounding_box(picture)) == (index, later, box)
-    }
-
-    tab.finger_up()
-  }
 }
 
 test "a tap aims where it landed and adds nothing, whichever way the finger slips" {

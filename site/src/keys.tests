@@ -68,3 +68,10 @@ test "on any tape, the keyboard goes a tick at a time from end to end, and moves
   expect counter(tab) == "9.93 s"
   expect dials(tab) == before and throws(tab) == made.map(throw => throw.summary())
 }
+
+test "the keys change no throw of a full tape" {
+  tab = open_game()
+  store_tape(tab, full_tape)
+  for key in ["w", "d", "e", "t"] { tab.press(key) }
+  expect throws(tab) == full_tape.map(throw => throw.summary())
+}

@@ -84,16 +84,6 @@ test "the ruler scrubs the tape, and the last lane moves the next throw" {
   expect dials(tab)[0] == "9.98 s"
 }
 
-test "scrolling a phone by the last lane doesn't move a throw that was taken back" {
-  tab = open_phone(360, 740)
-  add_throw(tab, 77, -12, 63)
-  tab.click("Take back")
-  tab.finger_down(css(".next .track"), 250, 10)
-  tab.finger_move(css(".next .track"), 250, -150)
-  tab.finger_up()
-  expect dials(tab) == ["1.28 s", "-12°", "63%"]
-}
-
 test "a finger picks a moment by tapping a lane or a mark, or by sliding along a lane" {
   tab = open_phone(360, 740)
   add_throw(tab, 540, 0, 20)

@@ -1,5 +1,8 @@
-import test_tabs { BrowserTab, css }
-import ./helpers { color_at, colors_at, open_game, play_tape, set_dials }
+import test_tabs { BrowserTab, css, wait }
+import ./colors { color_of }
+import ./helpers {
+  add_throw, color_at, colors_at, open_game, play_tape, ruler, set_dials, store_tape,
+}
 import ./rules/contact { Thing }
 import ./rules/helpers as rules { hoist_throws, tape_of }
 import ./rules/puzzles { Puzzle }
@@ -8,6 +11,82 @@ import ./rules/tape { Throw }
 import ./rules/vector { Vector }
 
 with test_tabs
+
+test "the roll is painted where it is at each moment, loop after loop" {
+  tab = open_game()
+  tab.click("Hoist")
+  wait(4.8s)
+  expect color_at(tab, 380, 419) == "#e5a04c"
+  wait(4.4s)
+  expect color_at(tab, 380, 99) == "#e5a04c"
+  expect color_at(tab, 380, 419) == "clear"
+  wait(5.8s)
+  expect color_at(tab, 380, 419) == "#e5a04c"
+}
+
+// Half a second after a level throw at 340 units a second, a ball has gone 170 and dropped 88.
+test "a ball flies from its moment on, and not before" {
+  tab = open_game()
+  add_throw(tab, 120, 0, 40)
+  tab.type("Moment", "30")
+  expect color_at(tab, 92 + 170, 268 + 88) == "clear"
+  tab.type("Moment", "150")
+  expect color_at(tab, 92 + 170 + 6.5, 268 + 88) == "#ff6b5e"
+}
+
+// A ball's number is painted in its middle and turns with it, so this looks to one side of that.
+fn expect_balls_painted(tab: BrowserTab, made: [Throw]) {
+  tab.click(ruler)
+  played = record(Puzzle.pillar.courtyard(), tape_of(made))
+  balls = played.frames[300].bodies.filter(body => body.thing != :roll)
+  expect Set.of(balls.map(ball => "{color_of(ball.thing)}")).size == made.size
+  for ball in balls {
+    (x, y) = (ball.position.x + 6.5 * ball.turn.cos(), ball.position.y + 6.5 * ball.turn.sin())
+    expect color_at(tab, x, y) == color_of(ball.thing)
+  }
+}
+
+test "every ball is painted in its place, and goes back to its old one when a throw is taken back" {
+  // The last ball knocks the first. Halfway through the loop, no ghost or caption covers any ball.
+  lobs = List.filled_by(6, i => Throw(250 + i * 6, 60, 60))
+  made = [Throw(234, 12, 65)] + lobs + [Throw(204, 55, 35)]
+  tab = open_game()
+  store_tape(tab, made)
+  expect_balls_painted(tab, made)
+  tab.click("Take back")
+  expect_balls_painted(tab, made[..7])
+}
+
+test "a ghost shows where the roll was in the last loop, once it's somewhere else" {
+  tab = open_game()
+  add_throw(tab, 30, 12, 65)
+  tab.type("Angle", "-80")
+  tab.type("Moment", "20")
+  expect color_at(tab, 480, 369) == "#e5a04c"
+  tab.type("Moment", "400")
+  expect color_at(tab, 480, 369) != "clear"
+
+  // In the next loop, the roll goes the same way as it did in this one.
+  tab.click("Add throw")
+  tab.type("Moment", "400")
+  expect color_at(tab, 480, 369) == "clear"
+}
+
+test "the first departure is ringed where it happens" {
+  tab = open_game()
+  add_throw(tab, 300, 0, 20)
+  tab.click(css(".departure button"))
+  expect color_at(tab, 221 + 26, 481) == "#ffc65c"
+}
+
+// After 21 ticks, a level throw at 340 units a second has gone 119 and dropped 43.
+test "the dots show the path that the ball would take" {
+  tab = open_game()
+  set_dials(tab, 0, 0, 40)
+  expect color_at(tab, 92 + 119, 268 + 43.4) == "#ff6b5e"
+  tab.type("Angle", "60")
+  expect color_at(tab, 92 + 119, 268 + 43.4) == "clear"
+}
 
 const label_color = "#fffaf0"
 
