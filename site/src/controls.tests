@@ -1,7 +1,5 @@
 import test_tabs
-import ./helpers { add_throw, dials, full_tape, open_game, play_tape, store_tape, throws }
-import ./rules/helpers as rules { hoist_throws }
-import ./rules/tape { Throw }
+import ./helpers { add_throw, dials, open_game }
 
 with test_tabs
 
@@ -21,32 +19,6 @@ test "taking a throw back puts it on the dials again" {
   tab.click("Take back")
   expect dials(tab) == ["1.28 s", "-12°", "63%"]
   expect tab.is_disabled("Take back")
-}
-
-test "a double click adds one throw" {
-  tab = open_game()
-  tab.double_click("Add throw")
-  tab.click("Take back")
-  expect tab.is_disabled("Take back")
-}
-
-test "a double click takes back one throw, and two presses of Z take back two" {
-  tab = open_game()
-  play_tape(tab, :hoist, hoist_throws[..2] + [Throw(200, 54, 65)])
-  tab.double_click("Take back")
-  expect throws(tab) == ["0.50 s · 45° · 19%", "3.00 s · 24° · 43%"]
-  expect dials(tab) == ["3.33 s", "54°", "65%"]
-  tab.press("z")
-  tab.press("z")
-  expect throws(tab).is_empty() and dials(tab) == ["0.50 s", "45°", "19%"]
-}
-
-test "a double click on a full tape's Take back leaves the dials at the newest throw" {
-  tab = open_game()
-  store_tape(tab, full_tape)
-  tab.resize(1280, 800)
-  tab.double_click("Take back")
-  expect throws(tab).size == 7 and dials(tab) == ["6.17 s", "55°", "35%"]
 }
 
 test "a full tape takes no more throws until one is taken back" {

@@ -1,5 +1,8 @@
 import test_tabs { BrowserTab, css, wait }
-import ./helpers { dials, full_tape, open_game, open_phone, play_tape, store_tape, throws }
+import ./helpers {
+  dials, full_tape, gate_is_damaged, messages, open_game, open_phone, play_tape, store_tape, throws,
+}
+import ./rules/helpers as rules { hoist_throws }
 import ./rules/tape { Throw, time_text }
 
 with test_tabs
@@ -17,6 +20,32 @@ fn expect_newest_taken_back(tab: BrowserTab, made: [Throw]) {
   expect ["Moment", "Angle", "Strength"].map(dial => tab.value(dial))
     == ["{newest.tick}", "{newest.angle}", "{newest.strength}"]
   expect tab.is_visible("Pause")
+}
+
+test "a double click adds one throw" {
+  tab = open_game()
+  tab.double_click("Add throw")
+  tab.click("Take back")
+  expect tab.is_disabled("Take back")
+}
+
+test "a double click takes back one throw, and two presses of Z take back two" {
+  tab = open_game()
+  play_tape(tab, :hoist, hoist_throws[..2] + [Throw(200, 54, 65)])
+  tab.double_click("Take back")
+  expect throws(tab) == ["0.50 s · 45° · 19%", "3.00 s · 24° · 43%"]
+  expect dials(tab) == ["3.33 s", "54°", "65%"]
+  tab.press("z")
+  tab.press("z")
+  expect throws(tab).is_empty() and dials(tab) == ["0.50 s", "45°", "19%"]
+}
+
+test "a double click on a full tape's Take back leaves the dials at the newest throw" {
+  tab = open_game()
+  store_tape(tab, full_tape)
+  tab.resize(1280, 800)
+  tab.double_click("Take back")
+  expect throws(tab).size == 7 and dials(tab) == ["6.17 s", "55°", "35%"]
 }
 
 // A page that's scrolled to its end moves when it loses a lane.
@@ -38,6 +67,14 @@ test "in any window, a double click anywhere on Take back does what one click do
     expect_newest_taken_back(tab, full_tape[..count])
     wait(1s)
   }
+}
+
+test "a double click on Take back is still one click when the message goes and the page moves" {
+  tab = open_game(stored: gate_is_damaged)
+  tab.resize(1280, 800)
+  tab.double_click("Take back")
+  expect messages(tab).is_empty() and throws(tab).is_empty()
+  expect dials(tab) == ["0.50 s", "12°", "65%"]
 }
 
 test "a double tap on Take back doesn't move a dial that slides under the finger" {

@@ -24,6 +24,14 @@ pub const full_tape: List<Throw> = [
   Throw(370, 55, 35),
 ]
 
+// Gate's second throw is at a tick that the loop doesn't have. All else is sound.
+pub const gate_is_damaged = """
+  \{"tapes": \{"pillar": \{"throws": [\{"tick": 30, "angle": 12, "strength": 65}]},
+    "gate": \{"throws": [\{"tick": 30, "angle": 45, "strength": 31},
+      \{"tick": 600, "angle": 12, "strength": 62}]}},
+    "fewest_throws": \{"pillar": 1, "gate": 2}}
+  """
+
 // `stored` is a saved text that's there before the page loads.
 pub fn open_game(stored: Str? = none) -> BrowserTab {
   tab = open_blank_tab()
@@ -83,6 +91,7 @@ pub fn throws(tab: BrowserTab) -> List<Text> { tab.texts(css(".throw")) }
 pub fn lines(tab: BrowserTab) -> List<Text> { tab.texts(css(".changes li")) }
 pub fn rows(tab: BrowserTab) -> List<Text> { tab.texts(css("tbody tr:has(button)")) }
 pub fn showing(tab: BrowserTab) -> List<Text> { tab.texts(css(".showing span")) }
+pub fn messages(tab: BrowserTab) -> List<Text> { tab.texts(css(".alert p")) }
 pub fn counter(tab: BrowserTab) -> Text { tab.texts(role(:timer))[0] }
 
 pub fn tab_of(puzzle: Puzzle) -> Text { "[role=tab]:nth-of-type({Int(puzzle) + 1})" }

@@ -1,24 +1,59 @@
+// Saving: first a sound save, then a damaged one, and then storage that's full.
+import random
 import test_tabs { BrowserTab, css, wait }
-import ./helpers { add_throw, award, dials, failure_words, open_game, store_tape, tab_of, throws }
+import ./helpers {
+  add_throw, award, failure_words, full_tape, gate_is_damaged, messages, open_game, store_tape,
+  tab_of, throws,
+}
 import ./rules/drawn_saves { Kept, drawn_save }
+import ./rules/helpers as rules { tape_of }
+import ./rules/progress { read_whole }
 import ./rules/puzzles { Puzzle }
+import ./rules/recording { record }
 import ./rules/tape { Throw }
 
 with test_tabs
-
-const gate_is_damaged = """
-  \{"tapes": \{"pillar": \{"throws": [\{"tick": 30, "angle": 12, "strength": 65}]},
-    "gate": \{"throws": [\{"tick": 30, "angle": 45, "strength": 31},
-      \{"tick": 600, "angle": 12, "strength": 62}]}},
-    "fewest_throws": \{"pillar": 1, "gate": 2}}
-  """
 
 fn throws_in(tab: BrowserTab, puzzle: Puzzle) -> List<Text> {
   tab.click(css(tab_of(puzzle)))
   throws(tab)
 }
 
-fn messages(tab: BrowserTab) -> List<Text> { tab.texts(css(".alert p")) }
+fn expect_tape(tab: BrowserTab, puzzle: Puzzle, made: [Throw]) {
+  expect (puzzle, throws_in(tab, puzzle)) == (puzzle, made.map(throw => throw.summary()))
+}
+
+// A sound save.
+
+test "each courtyard keeps its own tape, even after a reload" {
+  tab = open_game()
+  add_throw(tab, 61, 12, 65)
+  tab.click("Gate")
+  expect throws(tab).is_empty()
+  add_throw(tab, 0, -3, 20)
+  tab.reload()
+  expect throws(tab) == ["0.00 s · -3° · 20%"]
+  tab.click(css("[role=tab]", showing: "Pillar"))
+  expect throws(tab) == ["1.02 s · 12° · 65%"]
+}
+
+test "two tabs add to one tape, and neither loses the other's throw" {
+  (first, second) = (open_game(), open_game())
+  first.type("Angle", "1")
+  add_throw(second, 60, 2, 20)
+  first.click("Add throw")
+  expect throws(first) == ["1.00 s · 2° · 20%", "0.50 s · 1° · 40%"]
+  expect throws(second) == throws(first)
+}
+
+test "a first visit and a sound save get no message" {
+  expect messages(open_game()).is_empty()
+  tab = open_game()
+  store_tape(tab, [Throw(30, 12, 65)])
+  expect messages(tab).is_empty()
+}
+
+// A damaged save.
 
 const about_gate = "Some saved progress couldn't be read: Gate."
 
@@ -35,6 +70,25 @@ test "a damaged tape starts blank, and the other tapes and every star are kept" 
   expect throws_in(tab, :pillar) == ["0.50 s · 12° · 65%"]
   expect throws_in(tab, :bell) == ["0.50 s · 24° · 37%"]
   expect award(tab, :pillar) == "solved in par" and award(tab, :gate) == "solved in par"
+}
+
+test "a saved throw is read only if it's possible" {
+  tab = open_game()
+  text = `{"tapes":{"pillar":{"throws":[{"tick":599,"angle":0,"strength":50}]}}}`
+  tab.store(:local, "progress", text)
+  expect throws(tab) == ["9.98 s · 0° · 50%"]
+  tab.store(:local, "progress", text.replace("599", "600"))
+  tab.reload()
+  expect throws(tab).is_empty()
+}
+
+test "a saved tape of nine throws isn't read" {
+  tab = open_game()
+  store_tape(tab, full_tape)
+  text = tab.stored(:local, "progress") else panic("nothing was saved")
+  tab.store(:local, "progress", text.replace("[", `[{"tick":0,"angle":0,"strength":50},`))
+  tab.reload()
+  expect tab.is_visible("Loop 0")
 }
 
 test "a best score of -3 earns no award" {
@@ -216,23 +270,24 @@ test "a text that isn't a save leaves every courtyard blank, and the page says s
   expect messages(tab).is_empty() and tab.stored(:local, "progress.unread") == text
 }
 
-test "a first visit and a sound save get no message" {
-  expect messages(open_game()).is_empty()
+test "an open tab keeps its tapes if the text stops being a save, and saves them again" {
   tab = open_game()
-  store_tape(tab, [Throw(30, 12, 65)])
-  expect messages(tab).is_empty()
+  store_tape(tab, [Throw(60, 1, 20)])
+  tab.store(:local, "progress", "not a save")
+  add_throw(tab, 120, 2, 20)
+  tab.reload()
+  expect_tape(tab, :pillar, [Throw(60, 1, 20), Throw(120, 2, 20)])
 }
 
-test "a double click on Take back is still one click when the message goes and the page moves" {
-  tab = open_game(stored: gate_is_damaged)
-  tab.resize(1280, 800)
-  tab.double_click("Take back")
-  expect messages(tab).is_empty() and throws(tab).is_empty()
-  expect dials(tab) == ["0.50 s", "12°", "65%"]
-}
+// Storage that's full.
 
-fn expect_tape(tab: BrowserTab, puzzle: Puzzle, made: [Throw]) {
-  expect (puzzle, throws_in(tab, puzzle)) == (puzzle, made.map(throw => throw.summary()))
+test "the game can be played when nothing can be saved" {
+  tab = open_game()
+  tab.set_storage_full(true)
+  tab.click("Gate")
+  tab.click("Add throw")
+  tab.click("Add throw")
+  expect throws(tab).size == 2
 }
 
 test "once there's room, a tab saves what was waiting, and keeps another tab's work elsewhere" {
@@ -358,15 +413,6 @@ test "a change that leads back to an earlier unsaved tape is still saved" {
   expect not first.is_visible(failure_words)
 }
 
-test "an open tab keeps its tapes if the text stops being a save, and saves them again" {
-  tab = open_game()
-  store_tape(tab, [Throw(60, 1, 20)])
-  tab.store(:local, "progress", "not a save")
-  add_throw(tab, 120, 2, 20)
-  tab.reload()
-  expect_tape(tab, :pillar, [Throw(60, 1, 20), Throw(120, 2, 20)])
-}
-
 test "throws that were waiting on a text that isn't a save outlast another tab's replacing it" {
   (first, second) = (open_game(stored: "not a save"), open_game())
   first.set_storage_full(true)
@@ -376,4 +422,102 @@ test "throws that were waiting on a text that isn't a save outlast another tab's
   second.click("Add throw")
   first.click("Add throw")
   expect throws(second).size == 1 and throws_in(second, :pillar).size == 3
+}
+
+// Two tabs play while storage fills and is freed, and are compared with a plain model.
+
+const played: List<Puzzle> = [:pillar, :gate]
+const unsolved = 99
+
+// A courtyard as it's saved, or as a tab shows it.
+data Yard { throws: List<Throw> = [], best: Int = unsolved }
+
+data Model { saved: List<Yard>, shown: List<List<Yard>>, is_full: Bool = false }
+
+fn Model.change(edit self, who: Int, at: Int, made: [Throw], is_added: Bool) {
+  edit yard = @shown[who][at]
+  yard.throws = made
+  if is_added and record(played[at].courtyard(), tape_of(made)).fed_at() is not none {
+    yard.best = min(yard.best, made.size)
+  }
+
+  if @is_full { return }
+  for index, now in copy @shown[who] {
+    edit other = @shown[1 - who][index]
+    if now.throws != @saved[index].throws { other.throws = now.throws }
+    other.best = min(other.best, now.best)
+    @saved[index] = now
+  }
+}
+
+fn expect_like(model: Model, tabs: [BrowserTab], places: [Int]) {
+  written = read_whole(tabs[0].stored(:local, "progress") else `{}`) else panic("it's damaged")
+  for at, puzzle in played {
+    expect Yard { throws: written.tape(puzzle).throws, best: written.best(puzzle) else unsolved }
+      == model.saved[at]
+  }
+
+  for who, tab in tabs {
+    yard = model.shown[who][places[who]]
+    showing = played[places[who]]
+    expect throws(tab) == yard.throws.map(throw => throw.summary())
+    expect award(tab, showing)
+      == if yard.best == unsolved {
+        "none"
+      } else if yard.best <= showing.par() {
+        "solved in par"
+      } else {
+        "solved"
+      }
+  }
+}
+
+// Makes a change that suits the tape, and gives the tape that it should leave.
+fn change_tape(tab: BrowserTab, puzzle: Puzzle, made: [Throw], choice: Int) -> List<Throw> {
+  if made.size > 0 and choice == 0 {
+    tab.click("Erase the tape")
+    tab.click("Erase")
+    return []
+  }
+
+  if made.size > 3 or (made.size > 0 and choice == 1) {
+    tab.click("Take back")
+    return made[..made.size - 1]
+  }
+
+  helpful = puzzle.solution().first_where(throw => choice > 2 and not made.has(throw))
+  throw = helpful else Throw(590 + made.size, choice, 10)
+  add_throw(tab, throw.tick, throw.angle, throw.strength)
+  made + [throw]
+}
+
+test "whenever storage fills or is freed, each change in two tabs is saved or gets the notice" {
+  set_time_limit(120s)
+  var rng = random.new(each(1, 2, 3, 4))
+  tabs = [open_game(), open_game()]
+  blank = List.filled(played.size, Yard {})
+  var model = Model { saved: blank, shown: [blank, blank] }
+  var places = [0, 0]
+  for _ in 0..24 {
+    if rng.chance(0.4) {
+      model.is_full = not model.is_full
+      tabs[0].set_storage_full(model.is_full)
+    }
+
+    (who, at) = (rng.below(2), rng.below(2))
+    tab = tabs[who]
+    if tab.is_visible(failure_words) and rng.chance(0.7) { tab.click("Dismiss") }
+    if places[who] != at {
+      places[who] = at
+      tab.click(css(tab_of(played[at])))
+      if tab.is_visible(failure_words) and rng.chance(0.7) { tab.click("Dismiss") }
+    }
+
+    before = copy model.shown[who][at].throws
+    made = change_tape(tab, played[at], before, rng.below(6))
+    model.change(who, at, made, made.size > before.size)
+    expect_like(model, tabs, places)
+    if model.shown[who] != model.saved { expect tab.is_visible(failure_words) }
+    if not model.is_full { expect not tab.is_visible(failure_words) }
+  }
 }
