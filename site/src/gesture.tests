@@ -1,10 +1,11 @@
 import random
 import test_tabs { BrowserTab, css, wait }
 import ./helpers {
-  counter, dials, open_game, open_phone, picture, picture_scale, play_tape, ruler, set_dials,
-  throws,
+  add_throw, counter, dials, full_tape, open_game, open_phone, picture, picture_scale, play_tape,
+  ruler, set_dials, store_tape, throws,
 }
 import ./rules/helpers as rules { hoist_throws }
+import ./rules/tape { Throw }
 import ./rules/vector { Vector }
 
 with test_tabs
@@ -12,6 +13,12 @@ with test_tabs
 // The distances are from the thrower's hand.
 fn point(tab: BrowserTab, right: F64, up: F64) {
   tab.point_at(picture, (92 + right) * picture_scale(tab), (268 - up) * picture_scale(tab))
+}
+
+// The place is in pixels from the picture's left and top.
+fn press_at(tab: BrowserTab, x: F64, y: F64) {
+  tab.point_at(picture, x, y)
+  tab.pointer_down()
 }
 
 fn start_drag(tab: BrowserTab) {
@@ -44,6 +51,34 @@ test "a click aims without throwing" {
   tab.pointer_down()
   tab.pointer_up()
   expect dials(tab) == ["0.50 s", "0°", "60%"] and throws(tab).is_empty()
+}
+
+test "a mouse aims finely without throwing, and throws once it has been 8 pixels away" {
+  tab = open_game()
+  press_at(tab, 200, 150)
+  expect dials(tab) == ["0.50 s", "15°", "58%"]
+  tab.point_at(picture, 200, 155)
+  expect dials(tab) == ["0.50 s", "13°", "57%"]
+  tab.pointer_up()
+  expect throws(tab).is_empty()
+
+  press_at(tab, 200, 150)
+  tab.point_at(picture, 200, 160)
+  tab.point_at(picture, 200, 150)
+  tab.pointer_up()
+  expect throws(tab) == ["0.50 s · 15° · 58%"]
+}
+
+test "a drag on a full tape neither pauses it nor saves anything" {
+  tab = open_game()
+  store_tape(tab, full_tape)
+  saved = tab.stored(:local, "progress")
+  press_at(tab, 200, 150)
+  expect tab.is_visible("Pause")
+  tab.point_at(picture, 260, 100)
+  expect tab.is_visible("Pause")
+  tab.pointer_up()
+  expect tab.is_visible("Pause") and tab.stored(:local, "progress") == saved
 }
 
 test "a touch that's interrupted adds nothing, and puts the dials back" {
@@ -101,6 +136,22 @@ test "a throw that's added by its key during a drag isn't added again" {
   tab.press("t")
   tab.pointer_up()
   expect throws(tab) == ["0.50 s · 37° · 50%"]
+}
+
+test "another tab ends a drag by changing this tape, but not by changing another" {
+  (first, second) = (open_game(), open_game())
+  press_at(first, 200, 150)
+  first.point_at(picture, 260, 100)
+  add_throw(second, 60, 1, 20)
+  first.point_at(picture, 300, 200)
+  first.pointer_up()
+  expect throws(first) == ["1.00 s · 1° · 20%"] and dials(first) == ["0.50 s", "24°", "88%"]
+
+  press_at(first, 200, 150)
+  first.point_at(picture, 260, 100)
+  play_tape(second, :gate, [Throw(30, 45, 31)])
+  first.pointer_up()
+  expect throws(first) == ["1.00 s · 1° · 20%", "0.50 s · 24° · 88%"]
 }
 
 test "a tap aims where it landed and adds nothing, whichever way the finger slips" {

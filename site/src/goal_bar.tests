@@ -1,5 +1,6 @@
 import test_tabs { becomes_true, css, role, wait }
-import ./helpers { add_throw, counter, dials, open_game, throws }
+import ./helpers { add_throw, award, counter, dials, open_game, play_tape, saved_progress, throws }
+import ./rules/tape { Throw }
 
 with test_tabs
 
@@ -54,6 +55,22 @@ test "a courtyard that took more than par gets a tick and not a star" {
   add_throw(tab, 599, 45, 10)
   add_throw(tab, 30, 12, 65)
   expect tab.count(role(:img, "solved")) == 1 and tab.count(role(:img, "solved in par")) == 0
+}
+
+test "a trick shot is under par, and stays the best score when the courtyard is solved in par" {
+  tab = open_game()
+  play_tape(tab, :gate, [Throw(30, 10, 58)])
+  wait(4s)
+  expect tab.texts(css(".goal"))
+    == ["Fed at 2.57 s, with 1 throw. What a trick shot! That's under par."]
+  expect award(tab, :gate) == "solved in par" and saved_progress(tab).best(:gate) == 1
+
+  tab.click("Erase the tape")
+  tab.click("Erase")
+  play_tape(tab, :gate, [Throw(30, 45, 31), Throw(150, 12, 62)])
+  wait(5s)
+  expect tab.texts(css(".goal")) == ["Fed at 4.00 s, with 2 throws. That's par."]
+  expect saved_progress(tab).best(:gate) == 1
 }
 
 test "a hint says how many throws are in the way, and then sets the dials" {

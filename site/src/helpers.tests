@@ -2,7 +2,7 @@
 import json
 import test_tabs { BrowserTab, TestColor, css, open_blank_tab, role, wait }
 import ./rules/helpers { both_loops, tape_of }
-import ./rules/progress { Progress }
+import ./rules/progress { Progress, read_whole }
 import ./rules/puzzles { Puzzle }
 import ./rules/tape { Throw }
 import ./rules/timeline { Mark, marks }
@@ -84,6 +84,10 @@ pub fn solved_save(puzzles: [Puzzle]) -> Text {
   }
 
   json.encode(progress)
+}
+
+pub fn saved_progress(tab: BrowserTab) -> Progress {
+  read_whole(tab.stored(:local, "progress") else `{}`) else panic("it's damaged")
 }
 
 pub fn dials(tab: BrowserTab) -> List<Text> { tab.texts(css(".reading")) }

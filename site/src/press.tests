@@ -46,3 +46,17 @@ test "scrolling a phone by the last lane doesn't move a throw that was taken bac
   tab.finger_up()
   expect dials(tab) == ["1.28 s", "-12°", "63%"]
 }
+
+test "a touch that's canceled on a dial or a lane puts the dials back, and the tape plays on" {
+  tab = open_phone(360, 740)
+  tab.finger_down("Angle", 12, tab.bounding_box("Angle").height / 2)
+  expect dials(tab)[1] != "35°" and tab.is_visible("Play")
+  tab.cancel_touch()
+  expect dials(tab) == ["0.50 s", "35°", "40%"] and tab.is_visible("Pause")
+
+  lane = css(".next .track")
+  tab.finger_down(lane, tab.bounding_box(lane).width * 0.7, 8)
+  expect dials(tab)[0] == "7.00 s" and tab.is_visible("Play")
+  tab.cancel_touch()
+  expect dials(tab) == ["0.50 s", "35°", "40%"] and tab.is_visible("Pause")
+}

@@ -2,12 +2,11 @@
 import random
 import test_tabs { BrowserTab, css, wait }
 import ./helpers {
-  add_throw, award, failure_words, full_tape, gate_is_damaged, messages, open_game, store_tape,
-  tab_of, throws,
+  add_throw, award, failure_words, full_tape, gate_is_damaged, messages, open_game, play_tape,
+  saved_progress, store_tape, tab_of, throws,
 }
 import ./rules/drawn_saves { Kept, drawn_save }
 import ./rules/helpers as rules { tape_of }
-import ./rules/progress { read_whole }
 import ./rules/puzzles { Puzzle }
 import ./rules/recording { record }
 import ./rules/tape { Throw }
@@ -279,6 +278,30 @@ test "an open tab keeps its tapes if the text stops being a save, and saves them
   expect_tape(tab, :pillar, [Throw(60, 1, 20), Throw(120, 2, 20)])
 }
 
+test "what an open tab goes on from is the last save that had no damage" {
+  tab = open_game()
+  store_tape(tab, [Throw(60, 1, 20)])
+  tab.store(:local, "progress", gate_is_damaged)
+  expect throws(tab) == ["0.50 s · 12° · 65%"]
+  tab.store(:local, "progress", "not a save")
+  expect throws(tab) == ["1.00 s · 1° · 20%"]
+  tab.store(:local, "progress", none)
+  tab.store(:local, "progress", "not a save")
+  expect throws(tab).is_empty()
+}
+
+test "each damaged text gets one copy, which replaces no other" {
+  tab = open_game()
+  for text in ["first", "second", "first", "third", "second"] {
+    tab.store(:local, "progress", text)
+    tab.press("t")
+  }
+
+  copies = ["progress.unread", "progress.unread.2", "progress.unread.3"]
+  expect copies.map(name => tab.stored(:local, name) else "") == ["first", "second", "third"]
+  expect tab.stored_keys(:local).size == 4 and throws(tab).size == 5
+}
+
 // Storage that's full.
 
 test "the game can be played when nothing can be saved" {
@@ -424,6 +447,66 @@ test "throws that were waiting on a text that isn't a save outlast another tab's
   expect throws(second).size == 1 and throws_in(second, :pillar).size == 3
 }
 
+test "two tabs that are both waiting save their own courtyards, and keep each other's" {
+  set_time_limit(120s)
+  (first, second) = (open_game(), open_game())
+  gate_throws: List<Throw> = [Throw(30, 45, 31), Throw(150, 12, 62)]
+  first.set_storage_full(true)
+  add_throw(first, 30, 12, 65)
+  play_tape(second, :gate, gate_throws)
+  first.set_storage_full(false)
+  add_throw(first, 590, 0, 10)
+  expect award(second, :pillar) == "solved in par" and award(second, :gate) == "solved in par"
+  expect throws(second) == ["0.50 s · 45° · 31%", "2.50 s · 12° · 62%"]
+  expect second.is_visible(failure_words)
+
+  add_throw(second, 590, 0, 10)
+  expect not first.is_visible(failure_words) and not second.is_visible(failure_words)
+  written = saved_progress(first)
+  expect written.tape(:pillar).throws == [Throw(30, 12, 65), Throw(590, 0, 10)]
+  expect written.tape(:gate).throws == gate_throws + [Throw(590, 0, 10)]
+  expect written.best(:pillar) == 1 and written.best(:gate) == 2
+}
+
+test "the notice goes with a change that leads back to what's saved, though there's no room" {
+  tab = open_game()
+  add_throw(tab, 60, 1, 20)
+  tab.set_storage_full(true)
+  add_throw(tab, 120, 2, 20)
+  expect tab.is_visible(failure_words)
+  tab.click("Take back")
+  expect not tab.is_visible(failure_words) and throws(tab) == ["1.00 s · 1° · 20%"]
+  expect saved_progress(tab).tape(:pillar).throws == [Throw(60, 1, 20)]
+}
+
+test "the two notices are dismissed apart, and only that of a failure comes back" {
+  text = `{"tapes":{"gate":7}}`
+  tab = open_game(stored: text)
+  tab.set_storage_full(true)
+  add_throw(tab, 60, 1, 20)
+  notices = css("[role=alert] p")
+  expect tab.texts(notices) == [about_gate, failure_words]
+  tab.click(css(".alert button"))
+  expect tab.texts(notices) == [failure_words]
+  tab.click("Dismiss")
+  expect tab.texts(notices).is_empty()
+  add_throw(tab, 120, 2, 20)
+  expect tab.texts(notices) == [failure_words] and tab.stored(:local, "progress") == text
+}
+
+test "a dismissed notice comes back for a change of courtyard only if that can't be saved" {
+  tab = open_game()
+  tab.set_storage_full(true)
+  tab.click("Add throw")
+  tab.click("Dismiss")
+  tab.click("Gate")
+  expect tab.is_visible(failure_words)
+  tab.click("Dismiss")
+  tab.set_storage_full(false)
+  tab.click("Bell")
+  expect not tab.is_visible(failure_words)
+}
+
 // Two tabs play while storage fills and is freed, and are compared with a plain model.
 
 const played: List<Puzzle> = [:pillar, :gate]
@@ -451,7 +534,7 @@ fn Model.change(edit self, who: Int, at: Int, made: [Throw], is_added: Bool) {
 }
 
 fn expect_like(model: Model, tabs: [BrowserTab], places: [Int]) {
-  written = read_whole(tabs[0].stored(:local, "progress") else `{}`) else panic("it's damaged")
+  written = saved_progress(tabs[0])
   for at, puzzle in played {
     expect Yard { throws: written.tape(puzzle).throws, best: written.best(puzzle) else unsolved }
       == model.saved[at]
