@@ -1,6 +1,7 @@
 // What's kept in the browser, and what becomes of it if its text is damaged or a save fails.
 import storage
-import ./rules/progress { Backlog, Progress, read_whole }
+import ./rules/backlog { Backlog }
+import ./rules/progress { Progress, read_whole }
 import ./rules/puzzles { Puzzle }
 import ./rules/salvage { report, salvage }
 
@@ -29,7 +30,7 @@ live salvaged = salvage(@saved_text.value)
 live stored =
   read_whole(@saved_text.value) else @salvaged?.progress else @backlog?.base else @saved.value
 
-pub live progress = if @backlog is some(waiting) { @stored.merged(waiting) } else { @stored }
+pub live progress = if @backlog is some(waiting) { waiting.merged_into(@stored) } else { @stored }
 pub live puzzle = Puzzle.from_name(@last_visited.value) else Puzzle.pillar
 
 var is_report_dismissed = false

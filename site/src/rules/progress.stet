@@ -6,7 +6,10 @@ import ./recording { record }
 import ./tape { Tape, Throw, max_throws }
 
 // Both maps go by a puzzle's name.
-pub type Progress { tapes: Map<Text, Tape> = Map(), fewest_throws: Map<Text, Int> = Map() }
+pub type Progress {
+  pub readonly tapes: Map<Text, Tape> = Map(),
+  pub readonly fewest_throws: Map<Text, Int> = Map(),
+}
   claim every _, best in @fewest_throws { is_score(best) }
 
 pub Progress is Json
@@ -81,69 +84,6 @@ pub fn Progress.erase(edit self, puzzle: Puzzle, agreed: Tape) -> Bool {
   if @tape(puzzle) != agreed { return false }
   @tapes[puzzle.name] = Tape()
   true
-}
-
-// What a tab has been unable to save. `base` is what was saved when it made `unsaved`.
-pub data Backlog { base: Progress, unsaved: Progress }
-
-// The saved progress, together with a backlog. Other tabs may have saved since that was made.
-pub fn Progress.merged(self, backlog: Backlog) -> Progress {
-  spec base = backlog.base
-  spec unsaved = backlog.unsaved
-
-  // Nothing that another tab has saved is lost.
-  claim every puzzle: Puzzle {
-    if @tapes.has(puzzle.name) and @tape(puzzle) != base.tape(puzzle) {
-      result.tape(puzzle) == @tape(puzzle)
-    }
-  }
-
-  // Nor is a waiting tape, unless another tab has saved a different one. No other tape changes.
-  claim every puzzle: Puzzle {
-    if unsaved.tape(puzzle) == base.tape(puzzle) {
-      result.tape(puzzle) == @tape(puzzle)
-    } else if @tape(puzzle) == base.tape(puzzle) or not @tapes.has(puzzle.name) {
-      result.tape(puzzle) == unsaved.tape(puzzle)
-    }
-  }
-
-  claim every puzzle: Puzzle {
-    result.best(puzzle) == match (@best(puzzle), unsaved.best(puzzle)) {
-      (some(theirs), some(ours)) => some(min(theirs, ours))
-      (theirs, none) => theirs
-      (none, ours) => ours
-    }
-  }
-
-  var both = self
-  for at, puzzle in Puzzle.all {
-    invariant every other: Puzzle {
-      both.tape(other) == if Int(other) < at { @merged_tape(backlog, other) } else { @tape(other) }
-    }
-
-    invariant every other: Puzzle {
-      both.best(other) == if Int(other) < at { @merged_best(backlog, other) } else { @best(other) }
-    }
-
-    tape = @merged_tape(backlog, puzzle)
-    if tape != @tape(puzzle) { both.tapes[puzzle.name] = tape }
-    if @merged_best(backlog, puzzle) is some(best) { both.fewest_throws[puzzle.name] = best }
-  }
-
-  both
-}
-
-fn Progress.merged_tape(self, backlog: Backlog, puzzle: Puzzle) -> Tape {
-  (before, ours) = (backlog.base.tape(puzzle), backlog.unsaved.tape(puzzle))
-
-  // An erased tape is saved as an empty one. One that's missing was cleared away or damaged.
-  is_overtaken = @tapes.get(puzzle.name) is some(theirs) and theirs != before
-  if ours == before or is_overtaken { @tape(puzzle) } else { ours }
-}
-
-fn Progress.merged_best(self, backlog: Backlog, puzzle: Puzzle) -> Int? {
-  ours = backlog.unsaved.best(puzzle) else return @best(puzzle)
-  min(ours, @best(puzzle) else ours)
 }
 
 // Every throw and score comes back from the text that the browser is given to keep.
