@@ -9,13 +9,13 @@ import ./contact_list { ContactList }
 import ./controls { Controls }
 import ./damage_notice { DamageNotice }
 import ./double_click
+import ./failure_notice { FailureNotice }
 import ./game
 import ./goal_bar { GoalBar }
 import ./help { Help }
 import ./keys
 import ./rules/progress { Progress }
 import ./rules/puzzles { Puzzle }
-import ./save_notice { SaveNotice }
 import ./sound { SoundSwitch }
 import ./stage { Stage }
 import ./transport { Timeline }
@@ -56,7 +56,7 @@ view Page() {
         <ContactList/>
       </div>
     </tabs.Panel>
-    <SaveNotice/>
+    <FailureNotice/>
     <dialog.ConfirmDialog/>
     <toasts.ToastList/>
     <tooltips.Tooltips/>

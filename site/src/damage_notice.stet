@@ -1,11 +1,27 @@
-// The message that says what couldn't be read from the save.
+// The notice that the save is damaged. Once it's dismissed, another damaged text brings it back.
+import ./rules/salvage { Salvage }
 import ./saving
 
 pub view DamageNotice() {
-  words = saving.damage_report else return
+  var is_dismissed = false
 
-  <div class="alert warning" role="alert">
-    <p>{words}</p>
-    <button class="small" on.click={saving.dismiss_report()}>"Dismiss"</button>
-  </div>
+  task come_back {
+    restart on saving.saved_text
+
+    @is_dismissed = false
+  }
+
+  if words_for(saving.salvaged) is some(words) and not @is_dismissed {
+    <div class="alert warning" role="alert">
+      <p>{words}</p>
+      <button class="small" on.click={@is_dismissed = true}>"Dismiss"</button>
+    </div>
+  }
+}
+
+fn words_for(salvaged: Salvage?) -> Text? {
+  found = salvaged else return "Your saved progress couldn't be read."
+  if found.damaged.is_empty() { return none }
+
+  "Some saved progress couldn't be read: {found.damaged.map(puzzle => puzzle.title).join(", ")}."
 }

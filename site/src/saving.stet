@@ -3,7 +3,7 @@ import storage
 import ./rules/backlog { Backlog }
 import ./rules/progress { Progress, read_whole }
 import ./rules/puzzles { Puzzle }
-import ./rules/salvage { report, salvage }
+import ./rules/salvage { salvage }
 
 const blank_save = `{}`
 
@@ -12,7 +12,7 @@ const blank_save = `{}`
 // damaged or a save has failed.
 live saved = storage.slot("progress", Progress(), from_text: read_whole, shows_notice: false)
 
-live saved_text = storage.slot(
+live text_slot = storage.slot(
   "progress",
   Text(blank_save),
   from_text: verbatim,
@@ -24,34 +24,28 @@ live last_visited = storage.slot("courtyard", "", area: :tab, shows_notice: fals
 
 var backlog: Backlog? = none
 
-live salvaged = salvage(@saved_text.value)
+pub live saved_text = @text_slot.value
+pub live salvaged = salvage(@saved_text)
 
 // If the text stops being a save at all, the tab goes on from what it last read.
-live stored =
-  read_whole(@saved_text.value) else @salvaged?.progress else @backlog?.base else @saved.value
+live stored = read_whole(@saved_text) else @salvaged?.progress else @backlog?.base else @saved.value
 
 pub live progress = if @backlog is some(waiting) { waiting.merged_into(@stored) } else { @stored }
 pub live puzzle = Puzzle.from_name(@last_visited.value) else Puzzle.pillar
 
-var is_report_dismissed = false
-var is_failure_dismissed = false
+pub live has_unsaved_work = @backlog is not none or @last_visited.has_failed
 
-pub live damage_report = if @is_report_dismissed { none } else { report(@salvaged) }
-
-pub live shows_failure =
-  (@backlog is not none or @last_visited.has_failed) and not @is_failure_dismissed
-
-pub fn dismiss_report() { @is_report_dismissed = true }
-pub fn dismiss_failure() { @is_failure_dismissed = true }
+// This goes up with each change of a tape or of courtyard that can't be saved.
+pub var failure_count = 0
 
 pub fn set_puzzle(chosen: Puzzle) {
   @last_visited.set(chosen.name)
-  if @last_visited.has_failed { @is_failure_dismissed = false }
+  if @last_visited.has_failed { @failure_count += 1 }
 }
 
 // Changes the newest progress that can be read, and saves it with whatever was waiting.
 pub fn change<R: Owned>(make_change: pure fn(edit Progress) -> R) -> R {
-  @saved_text.read_again()
+  @text_slot.read_again()
   var changed = copy @progress
   outcome = make_change(edit changed)
 
@@ -68,19 +62,18 @@ fn save(changed: Progress) {
   if @saved.is_unreadable { @saved.set(base) }
   @saved.set(changed)
 
-  @saved_text.read_again()
-  if read_whole(@saved_text.value) == changed {
+  @text_slot.read_again()
+  if read_whole(@saved_text) == changed {
     @backlog = none
-    if @last_visited.has_failed { set_puzzle(@puzzle) }
+    if @last_visited.has_failed { @last_visited.set(@puzzle.name) }
   } else {
     @backlog = Backlog { base, unsaved: changed }
-    @is_failure_dismissed = false
   }
+
+  if @has_unsaved_work { @failure_count += 1 }
 }
 
 fn take_new_text() {
-  @is_report_dismissed = false
-
   // A tape that has lost to another tab's mustn't come back if that tab undoes its change.
   if @backlog is not none { @backlog = Backlog { base: @stored, unsaved: @progress } }
 }

@@ -22,14 +22,6 @@ pub fn salvage(text: Str) -> Salvage? {
   judge(parts_of(tapes), parts_of(scores))
 }
 
-// What to tell the player about a saved text, given what `salvage` made of it.
-pub fn report(salvaged: Salvage?) -> Text? {
-  found = salvaged else return "Your saved progress couldn't be read."
-  if found.damaged.is_empty() { return none }
-
-  "Some saved progress couldn't be read: {found.damaged.map(puzzle => puzzle.title).join(", ")}."
-}
-
 fn parts_of(section: json.Node) -> Parts {
   match section.value() {
     :missing => Map()
