@@ -12,7 +12,7 @@ pub type Progress {
 }
   claim every _, best in @fewest_throws { is_score(best) }
 
-pub Progress is Json
+pub Progress is Json { is_saved = true }
 
 pub fn is_score(throws: Int) -> Bool { 1 <= throws <= max_throws }
 
