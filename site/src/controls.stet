@@ -4,6 +4,7 @@ import widgets/dialog
 import widgets/toasts
 import ./colors { color_of }
 import ./game
+import ./press { undoable_press }
 import ./rules/tape { Throw, full_strength, last_tick, least_strength, steepest_angle, time_text }
 
 pub view Controls() {
@@ -91,7 +92,7 @@ view Dials() {
 
 // A slider, with a button on each side for single steps.
 view Dial(name: Str, reading: Str, setting: Int, low: Int, high: Int, on.turn: Int) {
-  var before_press: game.Bookmark? = none
+  live press = undoable_press()
 
   <div class="dial">
     <span>{name}</span>
@@ -110,8 +111,8 @@ view Dial(name: Str, reading: Str, setting: Int, low: Int, high: Int, on.turn: I
       max={high}
       value={setting}
       on.input={on.turn(value)}
-      on.pointerdown={@before_press = game.bookmark()}
-      on.pointercancel={if @before_press.take() is some(place) { game.return_to(place) }}
+      on.pointerdown={@press.begin()}
+      on.pointercancel={@press.give_up()}
     />
     <button
       class="ghost icon small"

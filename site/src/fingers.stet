@@ -1,13 +1,18 @@
 // The fingers that are on the screen. These come from touch events, since a finger's pointer events
 // end as soon as the browser takes it for scrolling or zooming.
 import browser
-import ./gesture
 
-pub var on_screen = 0
+var on_screen = 0
 pub var on_picture = 0
 
 // This is true from when two are on the picture until every one has lifted.
-pub var are_pinching = false
+var have_paired = false
+
+// Two fingers on the picture are a pinch. So is one that's dragging there while another is anywhere
+// else, though the browser leaves that alone if the other is on a lane or a dial.
+pub fn are_pinching(is_one_dragging: Bool = false) -> Bool {
+  @have_paired or (is_one_dragging and @on_screen > 1)
+}
 
 task watch {
   document.on_touchstart(event => count(event), capture: true, passive: true)
@@ -18,6 +23,5 @@ task watch {
 fn count(event: TouchEvent) {
   @on_screen = event.touches.size
   @on_picture = event.touches.count(finger => finger.target.as<Element>()?.id == "courtyard")
-  @are_pinching = @on_picture > 1 or (@are_pinching and @on_screen > 0)
-  if @are_pinching { gesture.cancel() }
+  @have_paired = @on_picture > 1 or (@have_paired and @on_screen > 0)
 }

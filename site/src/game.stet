@@ -7,7 +7,7 @@ import ./rules/causes { explain }
 import ./rules/differences { differences }
 import ./rules/puzzles { Puzzle }
 import ./rules/recording { record }
-import ./rules/tape { Tape, Throw, Tick, ticks_per_second }
+import ./rules/tape { Tape, Throw, ticks_per_second }
 import ./rules/timeline
 import ./saving
 
@@ -47,18 +47,8 @@ pub fn set_draft(throw: Throw) {
   player.pause_at(throw.tick)
 }
 
-// All that a press can change before it's over. It may yet be given up, or turn out to be the start
-// of a swipe that scrolls the page.
-pub type Bookmark { draft: Throw, tick: Tick, motion: player.Motion }
-
-pub fn bookmark() -> Bookmark {
-  Bookmark { draft: @draft, tick: player.tick, motion: player.motion }
-}
-
-pub fn return_to(place: Bookmark) {
-  @draft = place.draft
-  player.resume_at(place.tick, place.motion)
-}
+// Unlike `set_draft`, this leaves the player alone.
+pub fn restore_draft(throw: Throw) { @draft = throw }
 
 pub fn add_draft() {
   (here, throw) = (@puzzle, @draft)

@@ -2,6 +2,7 @@
 import ./fingers
 import ./game
 import ./player
+import ./press { undoable_press }
 import ./rules/aim { throw_toward }
 import ./rules/courtyard { width }
 import ./rules/tape { Tick }
@@ -11,55 +12,55 @@ import ./rules/vector { Vector }
 const least_drag = 8.0
 
 // `start` is a place in the window, so the picture's moving doesn't count as the pointer's.
-data Drag { pointer: Int, start: Vector, has_moved: Bool = false, before: game.Bookmark }
+data Pointer { id: Int = 0, start: Vector = Vector {}, has_moved: Bool = false }
 
-var drag: Drag? = none
+live press = undoable_press()
+
+// The pointer that made the latest press.
+var pointer = Pointer {}
 
 // A key or another finger may change the tape during a drag, which then mustn't add a throw too.
-task forget_stale_drag {
+task end_stale_press {
   restart on game.puzzle, game.tape
 
-  @drag = none
+  @press.end()
 }
 
-pub fn press(event: PointerEvent) {
-  if event.button != 0 or game.tape.is_full() or fingers.are_pinching { return }
-  if @drag is some(drag) and drag.pointer != event.id { return }
+task give_way_to_pinch {
+  run while fingers.are_pinching()
 
-  @drag = Drag { pointer: event.id, start: in_window(event), before: game.bookmark() }
+  @press.give_up()
+}
+
+pub fn begin(event: PointerEvent) {
+  if event.button != 0 or game.tape.is_full() or fingers.are_pinching() { return }
+  if @press.is_held and @pointer.id != event.id { return }
+
+  @press.begin()
+  @pointer = Pointer { id: event.id, start: in_window(event) }
 
   // Someone who has stopped the tape is aiming at the moment that they can see.
   aim_at(event, if player.motion == :paused { player.tick } else { game.draft.tick })
 }
 
 pub fn move(event: PointerEvent) {
-  held = drag_of(event) else return
-  has_moved = held.has_moved or (in_window(event) - held.start).length() >= least_drag
-  @drag = Drag { ..held, has_moved }
-
-  // This is a pinch too, though the browser leaves it alone if the other finger is on a lane or
-  // dial.
-  if has_moved and event.touch and fingers.on_screen > 1 { return cancel() }
+  if not is_pressing(event) { return }
+  if (in_window(event) - @pointer.start).length() >= least_drag { @pointer.has_moved = true }
+  if fingers.are_pinching(is_one_dragging: event.touch and @pointer.has_moved) { return give_up() }
 
   // A tap's slip isn't meant, but a mouse can be nudged to aim finely.
-  if has_moved or not (event.touch or event.pen) { aim_at(event, game.draft.tick) }
+  if @pointer.has_moved or not (event.touch or event.pen) { aim_at(event, game.draft.tick) }
 }
 
-pub fn release(event: PointerEvent) {
-  ended = drag_of(event) else return
-  @drag = none
-  if ended.has_moved { game.add_draft() }
+pub fn end(event: PointerEvent) {
+  if not is_pressing(event) { return }
+  @press.end()
+  if @pointer.has_moved { game.add_draft() }
 }
 
-// Gives up the drag, and puts the dials and the player back as they were.
-pub fn cancel() {
-  if @drag.take() is some(abandoned) { game.return_to(abandoned.before) }
-}
+pub fn give_up() { @press.give_up() }
 
-fn drag_of(event: PointerEvent) -> Drag? {
-  if @drag?.pointer == event.id { @drag } else { none }
-}
-
+fn is_pressing(event: PointerEvent) -> Bool { @press.is_held and @pointer.id == event.id }
 fn in_window(event: PointerEvent) -> Vector { Vector(event.client_x, event.client_y) }
 
 fn aim_at(event: PointerEvent, tick: Tick) {

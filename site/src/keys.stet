@@ -56,6 +56,6 @@ pub fn press(event: KeyEvent) {
     :take_back => game.take_back()
     :play => player.toggle()
     :rewind => player.rewind()
-    :cancel => gesture.cancel()
+    :cancel => gesture.give_up()
   }
 }

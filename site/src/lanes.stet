@@ -5,6 +5,7 @@ import ./colors { color_of }
 import ./game
 import ./hiding
 import ./player
+import ./press { undoable_press }
 import ./rules/bars { Bar }
 import ./rules/contact { Prop, Thing }
 import ./rules/machines { gate_ticks }
@@ -114,10 +115,10 @@ view NextLane() {
 
 // A strip that's ten seconds long, and picks the tick under a pointer that presses or drags on it.
 view Track(children: view(), on.pick: Tick) {
-  var before_press: game.Bookmark? = none
+  live press = undoable_press()
 
   fn pick(event: PointerEvent) {
-    if @before_press is not none {
+    if @press.is_held {
       on.pick((event.x / event.width * F64(loop_ticks)).round().to_int_clamped(0, last_tick))
     }
   }
@@ -125,12 +126,12 @@ view Track(children: view(), on.pick: Tick) {
   <div
     class="track"
     on.pointerdown={
-      @before_press = if event.button == 0 { game.bookmark() } else { none }
+      if event.button == 0 { @press.begin() } else { @press.end() }
       pick(event)
     }
     on.pointermove={pick(event)}
-    on.pointerup={@before_press = none}
-    on.pointercancel={if @before_press.take() is some(place) { game.return_to(place) }}
+    on.pointerup={@press.end()}
+    on.pointercancel={@press.give_up()}
   >
     children()
   </div>

@@ -20,10 +20,10 @@ pub view Stage() {
       role="img"
       aria-label="The courtyard"
       on.mount={await animate(element)}
-      on.pointerdown={gesture.press(event)}
+      on.pointerdown={gesture.begin(event)}
       on.pointermove={gesture.move(event)}
-      on.pointerup={gesture.release(event)}
-      on.pointercancel={gesture.cancel()}
+      on.pointerup={gesture.end(event)}
+      on.pointercancel={gesture.give_up()}
     ></canvas>
   </div>
 }
