@@ -23,9 +23,6 @@
 h1 { margin: 0; font-size: 1.5rem }
 h2 { margin: 0; font-size: 1.15rem }
 
-/* These keep their heights under a finger, so the page mustn't scroll to follow what's in them. */
-.steady { overflow-anchor: none }
-
 .masthead { display: grid; grid-template-columns: minmax(0, 1fr); align-content: start; gap: 10px }
 
 .masthead > header {

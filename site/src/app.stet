@@ -28,7 +28,7 @@ claim never uses Storage.set except [game.visit, game.add_draft, game.take_back,
 
 view Page() {
   <main class="game dark" on.keydown={keys.press(event)} on.mount={double_click.watch_buttons()}>
-    <div class="masthead steady">
+    <div class="masthead">
       <header>
         <h1>"The Looping Courtyard Tape"</h1>
         <tabs.Tabs

@@ -22,7 +22,7 @@ task watch_for_feeding {
 }
 
 pub view GoalBar() {
-  <div class="bar steady" class.fed={@has_seen_feeding}>
+  <div class="bar" class.fed={@has_seen_feeding}>
     <div aria-live="polite"><Message is_news={@has_seen_feeding}/></div>
     // The other message keeps its room, so that the news doesn't move the picture.
     if @fed_at is not none {

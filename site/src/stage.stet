@@ -1,6 +1,5 @@
 // The picture of the courtyard. The backdrop has a canvas of its own, behind all that moves.
 import browser
-import ./fingers
 import ./following
 import ./game
 import ./gesture
@@ -11,9 +10,10 @@ import ./paint/guides
 import ./paint/rings
 import ./paint/scene
 import ./player
+import ./steady { hold_still }
 
 pub view Stage() {
-  <div class="stage">
+  <div class="stage" on.mount={await hold_still(element)}>
     <canvas aria-hidden="true" on.mount={keep_backdrop_painted(element)}></canvas>
     <canvas
       id="courtyard"
@@ -26,20 +26,6 @@ pub view Stage() {
       on.pointercancel={gesture.give_up()}
     ></canvas>
   </div>
-}
-
-// Another tab's save can resize what's above the picture, or shorten a page that's scrolled to its
-// end. So those keep their heights until the picture is let go.
-task hold_still {
-  run while fingers.on_picture > 0
-
-  parts = document.query_selector_all("body, .steady").filter_map(it => it.as<HTMLElement>())
-  on_exit(() => for part in parts { _ = part.style.remove_property("height") })
-  for part in parts {
-    part.style.set_property("height", "{part.get_bounding_client_rect().height}px")
-  }
-
-  await until fingers.on_picture == 0
 }
 
 fn keep_backdrop_painted(canvas: HTMLCanvasElement) {

@@ -1,6 +1,8 @@
 // Nothing moves the picture under a finger.
 import test_tabs { BoundingBox, css, wait }
-import ./helpers { dials, open_phone, picture, play_tape, solved_save, tab_of, throws }
+import ./helpers {
+  dials, gate_is_damaged, open_phone, picture, play_tape, solved_save, tab_of, throws,
+}
 import ./rules/helpers as rules { hoist_throws }
 import ./rules/puzzles { Puzzle }
 import ./rules/tape { Throw }
@@ -65,4 +67,16 @@ test "whatever another tab saves, the picture holds still under a finger" {
 
     tab.finger_up()
   }
+}
+
+test "once the finger has lifted, the picture makes room for what has come above it" {
+  tab = open_phone(360, 740)
+  tab.click("Gate")
+  box = tab.bounding_box(picture)
+  tab.finger_down(picture, 100, 100)
+  tab.store(:local, "progress", gate_is_damaged)
+  expect tab.bounding_box(picture) == box
+  tab.finger_up()
+  notice = tab.bounding_box(css(".alert"))
+  expect tab.bounding_box(css(".goal")).y > notice.y + notice.height
 }
