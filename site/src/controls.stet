@@ -3,6 +3,7 @@ import icons { Icon }
 import widgets/dialog
 import widgets/toasts
 import ./colors { color_of }
+import ./double_click { OnceButton }
 import ./game
 import ./press { undoable_press }
 import ./rules/tape { Throw, full_strength, last_tick, least_strength, steepest_angle, time_text }
@@ -21,21 +22,13 @@ pub view Controls() {
         <p>"It holds {tape.max_throws} throws. Take one back to try something else."</p>
       }
     </div>
-    // A double click adds or takes back only one throw.
     <div class="buttons">
-      <button
-        class="primary"
-        disabled={game.tape.is_full()}
-        on.click={if event.click_count < 2 { game.add_draft() }}
-      >
+      <OnceButton class="primary" disabled={game.tape.is_full()} on.press={game.add_draft()}>
         <Icon name={icons.plus}/>"Add throw"
-      </button>
-      <button
-        disabled={game.loop_number == 0}
-        on.click={if event.click_count < 2 { game.take_back() }}
-      >
+      </OnceButton>
+      <OnceButton disabled={game.loop_number == 0} on.press={game.take_back()}>
         <Icon name={icons.undo_2}/>"Take back"
-      </button>
+      </OnceButton>
       <button
         class="icon"
         aria-label="Erase the tape"

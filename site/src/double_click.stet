@@ -1,6 +1,4 @@
-// A click can move its button or close its dialog, and the second press of a double click then
-// lands on something else. Stet drops that press's click, but the sliders, the lanes and the
-// picture don't wait for one. So for a moment, a press in that place reaches the button or nothing.
+// Makes a double click do what one click does, wherever its second press lands.
 import browser
 
 const double_click_time = 500ms
@@ -10,6 +8,16 @@ data Click { button: Element, place: DOMRect }
 
 var recent: Click? = none
 
+// If the second press lands on the same button, this ignores it.
+pub view OnceButton(children: view(), on.press, ...button) {
+  <button ... on.click={if event.click_count < 2 { on.press() }}>
+    children()
+  </button>
+}
+
+// A click can also move its button or close its dialog, and the second press then lands on
+// something else. Stet drops that press's click, but the sliders, the lanes and the picture don't
+// wait for one. So for a moment, a press in that place reaches the button or nothing.
 pub fn watch_buttons() {
   document.on_click(
     event => if event.target_element?.closest("button") is some(button) { remember(button) },
