@@ -4,6 +4,7 @@ import ./contact { Prop, Thing }
 import ./courtyard { Courtyard }
 import ./recording { Recording }
 import ./tape { Tape, loop_ticks }
+import ./vector { Vector }
 import ./world { World }
 
 // `tick` is the first that leaves the thing different. `suspects` are all that acted on it then, in
@@ -11,12 +12,20 @@ import ./world { World }
 // the suspects, since one that's wedged can pass a push on without moving.
 pub data Difference { thing: Thing, tick: Int, suspects: List<Thing>, further: List<Thing> = [] }
 
-// `now` is the loop that `tape` makes, and `before` is the one without its newest throw.
+// The two loops, and what it takes to play a tick of the last one again.
+type Comparison {
+  yard: read Courtyard,
+  last_tape: Tape,
+  last_loop: read Recording,
+  this_loop: read Recording,
+}
+
+// `this_loop` is the loop that `tape` makes, and `last_loop` is the one without its newest throw.
 pub fn differences(
   yard: Courtyard,
   tape: Tape,
-  before: Recording,
-  now: Recording,
+  last_loop: Recording,
+  this_loop: Recording,
 ) -> List<Difference> {
   claim every thing: Thing { result.count(it => it.thing == thing) <= 1 }
   claim every it in result {
@@ -26,7 +35,7 @@ pub fn differences(
   // Nothing is ever out of place, or in another state, before its difference or without one.
   claim every thing: Thing {
     every tick in 0..loop_ticks {
-      if is_older(thing, tape) and looks_different(thing, tick, yard, before, now) {
+      if is_older(thing, tape) and looks_different(thing, tick, yard, last_loop, this_loop) {
         any it in result { it.thing == thing and it.tick <= tick }
       }
     }
@@ -35,13 +44,13 @@ pub fn differences(
   // Nothing is said to differ before it does.
   claim every it in result {
     if it.thing is :prop(_) {
-      looks_different(it.thing, it.tick, yard, before, now)
+      looks_different(it.thing, it.tick, yard, last_loop, this_loop)
     } else {
-      is_moved_from(it.tick, it.thing, before, now)
+      is_moved_from(it.tick, it.thing, last_loop, this_loop)
     }
   }
 
-  (last_loop, this_loop) = (Loop(yard, tape.previous(), before), Loop(yard, tape, now))
+  loops = Comparison { yard, last_tape: tape.previous(), last_loop, this_loop }
   var found = List<Difference>()
   things = watched(tape)
   for at, thing in things {
@@ -51,22 +60,22 @@ pub fn differences(
 
     invariant every done in things[..at] {
       every moment in 0..loop_ticks {
-        if looks_different(done, moment, yard, before, now) {
+        if looks_different(done, moment, yard, last_loop, this_loop) {
           any it in found { it.thing == done and it.tick <= moment }
         }
       }
     }
 
     first = match thing {
-      :prop(prop) => prop_change(prop, yard, before, now)
-      else => body_change(thing, last_loop, this_loop)
+      :prop(prop) => loops.prop_change(prop)
+      else => loops.body_change(thing)
     }
 
     tick = first else continue
-    suspects = suspects_for(thing, yard, before.after(tick), now.after(tick))
+    suspects = loops.suspects_for(thing, tick)
     further = suspects
       .filter(suspect => suspect is not :prop(_))
-      .flat_map(body => suspects_for(body, yard, before.after(tick), now.after(tick)))
+      .flat_map(body => loops.suspects_for(body, tick))
     found.push(Difference { thing, tick, suspects, further })
   }
 
@@ -84,33 +93,34 @@ spec fn looks_different(
   last_loop: Recording,
   this_loop: Recording,
 ) -> Bool {
-  (before, now) = (last_loop.after(tick), this_loop.after(tick))
+  (last_world, this_world) = (last_loop.after(tick), this_loop.after(tick))
   match thing {
-    :prop(:basket) => before.is_on(:basket) != now.is_on(:basket)
-    :prop(:bell) => before.bell_ticks_left != now.bell_ticks_left
-    :prop(:gate) => before.gate_lift != now.gate_lift
+    :prop(:basket) => last_world.is_on(:basket) != this_world.is_on(:basket)
+    :prop(:bell) => last_world.bell_ticks_left != this_world.bell_ticks_left
+    :prop(:gate) => last_world.gate_lift != this_world.gate_lift
     :prop(:fountain) =>
-      yard.fountain is some(it) and before.is_on(it.trigger) != now.is_on(it.trigger)
-    :prop(:pigeon) => (before.pigeon == :hungry) != (now.pigeon == :hungry)
-      or (before.pigeon is :fed(_)) != (now.pigeon is :fed(_))
+      yard.fountain is some(it) and last_world.is_on(it.trigger) != this_world.is_on(it.trigger)
+    :prop(:pigeon) => (last_world.pigeon == :hungry) != (this_world.pigeon == :hungry)
+      or (last_world.pigeon is :fed(_)) != (this_world.pigeon is :fed(_))
     :prop(_) => false
     else => place_differs(thing, tick, last_loop, this_loop)
   }
 }
 
-spec fn place_differs(thing: Thing, tick: Int, before: Recording, now: Recording) -> Bool {
-  before.after(tick).body(thing)?.position != now.after(tick).body(thing)?.position
+spec fn place_differs(thing: Thing, tick: Int, last_loop: Recording, this_loop: Recording) -> Bool {
+  last_loop.after(tick).body(thing)?.position != this_loop.after(tick).body(thing)?.position
 }
 
-spec fn speed_differs(thing: Thing, tick: Int, before: Recording, now: Recording) -> Bool {
-  before.after(tick).body(thing)?.velocity != now.after(tick).body(thing)?.velocity
+spec fn speed_differs(thing: Thing, tick: Int, last_loop: Recording, this_loop: Recording) -> Bool {
+  last_loop.after(tick).body(thing)?.velocity != this_loop.after(tick).body(thing)?.velocity
 }
 
 // A speed alone isn't enough: the body gets somewhere else, unless the tape ends first.
-spec fn is_moved_from(tick: Int, thing: Thing, before: Recording, now: Recording) -> Bool {
-  (place_differs(thing, tick, before, now) or speed_differs(thing, tick, before, now))
-    and (speed_differs(thing, loop_ticks - 1, before, now)
-      or any later in tick..loop_ticks { place_differs(thing, later, before, now) })
+spec fn is_moved_from(tick: Int, thing: Thing, last_loop: Recording, this_loop: Recording) -> Bool {
+  (place_differs(thing, tick, last_loop, this_loop)
+      or speed_differs(thing, tick, last_loop, this_loop))
+    and (speed_differs(thing, loop_ticks - 1, last_loop, this_loop)
+      or any later in tick..loop_ticks { place_differs(thing, later, last_loop, this_loop) })
 }
 
 // All that can differ, apart from the newest ball. Ties are broken in this order.
@@ -125,93 +135,102 @@ fn watched(tape: Tape) -> List<Thing> {
   things + [:prop(:basket), :prop(:bell), :prop(:gate), :prop(:fountain), :prop(:pigeon)]
 }
 
-fn prop_change(prop: Prop, yard: Courtyard, before: Recording, now: Recording) -> Int? {
+fn Comparison.prop_change(self, prop: Prop) -> Int? {
   claim if result is some(tick) {
-    0 <= tick < loop_ticks and looks_different(:prop(prop), tick, yard, before, now)
+    0 <= tick < loop_ticks and looks_different(:prop(prop), tick, @yard, @last_loop, @this_loop)
   }
 
   claim every tick in 0..(result else loop_ticks) {
-    not looks_different(:prop(prop), tick, yard, before, now)
+    not looks_different(:prop(prop), tick, @yard, @last_loop, @this_loop)
   }
 
   first_tick(
     loop_ticks,
-    tick => state_of(prop, yard, before.after(tick)) != state_of(prop, yard, now.after(tick)),
+    tick => not is_alike(prop, @yard, @last_loop.after(tick), @this_loop.after(tick)),
   )
 }
 
-// A prop that the courtyard doesn't have is always at 0.
-fn state_of(prop: Prop, yard: Courtyard, world: World) -> Int {
+fn is_alike(prop: Prop, yard: Courtyard, one: World, other: World) -> Bool {
   match prop {
-    :basket => if world.is_on(:basket) { 1 } else { 0 }
-    :bell => world.bell_ticks_left
-    :gate => world.gate_lift
-    :fountain => if world.is_fountain_on(yard) { 1 } else { 0 }
-    :pigeon => match world.pigeon {
-      :hungry => 0
-      :startled(_) => 1
-      :fed(_) => 2
+    :basket => one.is_on(:basket) == other.is_on(:basket)
+    :bell => one.bell_ticks_left == other.bell_ticks_left
+    :gate => one.gate_lift == other.gate_lift
+    :fountain => one.is_fountain_on(yard) == other.is_fountain_on(yard)
+    :pigeon => match one.pigeon {
+      :hungry => other.pigeon is :hungry
+      :startled(_) => other.pigeon is :startled(_)
+      :fed(_) => other.pigeon is :fed(_)
     }
-    else => 0
+    else => true
   }
 }
 
 // A ball that's knocked against a wall can get a new speed, even a high one, and never move. So
-// this finds where the places part, and then goes back if it was a speed that parted them.
-fn body_change(thing: Thing, before: Loop, now: Loop) -> Int? {
+// this finds where the places part. Either something in that very tick parted them, or a speed that
+// the body already had, and then the change is when it got that speed.
+fn Comparison.body_change(self, thing: Thing) -> Int? {
   claim if result is some(first) {
-    0 <= first < loop_ticks and is_moved_from(first, thing, before.recording, now.recording)
+    0 <= first < loop_ticks and is_moved_from(first, thing, @last_loop, @this_loop)
   }
 
   claim every earlier in 0..(result else loop_ticks) {
-    not place_differs(thing, earlier, before.recording, now.recording)
+    not place_differs(thing, earlier, @last_loop, @this_loop)
   }
 
-  var tick = try first_tick(
+  parted = try first_tick(
     loop_ticks + 1,
-    tick => before.left_by(tick, thing)?.position != now.left_by(tick, thing)?.position,
+    tick => place(thing, @last_loop.after(tick)) != place(thing, @this_loop.after(tick)),
   )
 
-  if replay(thing, tick, before, now) is some(body)
-      and body.position != before.left_by(tick, thing)?.position {
-    tick -= 1
+  // Would the speed alone have taken it somewhere else?
+  is_moved_by_speed =
+    @replay(thing, parted) is some(body) and body.position != place(thing, @last_loop.after(parted))
+  changed = if is_moved_by_speed { @origin_of_speed(thing, parted - 1) } else { parted }
 
-    // A tiny speed may take many ticks to show.
-    while replay(thing, tick, before, now) is some(carried)
-        and carried == now.left_by(tick, thing) {
-      tick -= 1
-    }
+  if changed < loop_ticks { changed } else { none }
+}
+
+// The tick that gave a body the different speed that it has after the tick `latest`. A tiny speed
+// may take many ticks to show, so this goes back over each one that only carried it along.
+fn Comparison.origin_of_speed(self, thing: Thing, latest: Int) -> Int {
+  proved require 0 <= latest < loop_ticks and speed_differs(thing, latest, @last_loop, @this_loop)
+  claim 0 <= result <= latest and speed_differs(thing, result, @last_loop, @this_loop)
+
+  var tick = latest
+  while @replay(thing, tick) is some(carried) and carried == @this_loop.after(tick).body(thing) {
+    tick -= 1
   }
 
-  if tick < loop_ticks { tick } else { none }
+  tick
 }
 
 // If a body begins this tick with another speed than it did in the last loop, this is what would
 // have become of it there with that speed.
-fn replay(thing: Thing, tick: Int, before: Loop, now: Loop) -> Body? {
+fn Comparison.replay(self, thing: Thing, tick: Int) -> Body? {
   claim if result is not none and tick <= loop_ticks {
-    tick != 0 and speed_differs(thing, tick - 1, before.recording, now.recording)
+    tick != 0 and speed_differs(thing, tick - 1, @last_loop, @this_loop)
   }
 
   if tick == 0 { return none }
-  body = try now.left_by(tick - 1, thing)
-  if body.velocity == before.left_by(tick - 1, thing)?.velocity { return none }
+  body = try @this_loop.after(tick - 1).body(thing)
+  if body.velocity == @last_loop.after(tick - 1).body(thing)?.velocity { return none }
 
-  var world = before.recording.after(tick - 1).with_body(body)
-  _ = world.advance(before.yard, before.tape)
+  var world = @last_loop.after(tick - 1).with_body(body)
+  _ = world.advance(@yard, @last_tape)
   world.body(thing)
 }
 
-fn suspects_for(thing: Thing, yard: Courtyard, before: World, now: World) -> List<Thing> {
-  if thing == :prop(:gate) and yard.gate is some(gate) { return [gate.trigger.thing()] }
-  if thing == :prop(:fountain) and yard.fountain is some(fountain) {
+fn place(thing: Thing, world: World) -> Vector? { world.body(thing)?.position }
+
+fn Comparison.suspects_for(self, thing: Thing, tick: Int) -> List<Thing> {
+  if thing == :prop(:gate) and @yard.gate is some(gate) { return [gate.trigger.thing()] }
+  if thing == :prop(:fountain) and @yard.fountain is some(fountain) {
     return [fountain.trigger.thing()]
   }
 
   // To a ball, the basket and the bell are the same whether they're on or off.
-  (before.felt_by(thing) + now.felt_by(thing)).filter(
-    other => other != :prop(:basket) and other != :prop(:bell)
-  )
+  felt = @last_loop.after(tick).felt_by(thing) + @this_loop.after(tick).felt_by(thing)
+  felt.filter(other => other != :prop(:basket) and other != :prop(:bell))
 }
 
 fn first_tick(end: Int, is_wanted: fn(Int) -> Bool) -> Int? {
@@ -220,17 +239,4 @@ fn first_tick(end: Int, is_wanted: fn(Int) -> Bool) -> Int? {
   }
 
   none
-}
-
-// A loop and one tick more, which shows whether a speed that its last tick gave would move a body.
-type Loop { yard: read Courtyard, tape: Tape, recording: read Recording, overtime: World }
-
-fn Loop.new(yard: Courtyard, take tape: Tape, recording: Recording) -> Loop {
-  var overtime = copy recording.ending
-  _ = overtime.advance(yard, tape)
-  Loop { yard, tape, recording, overtime }
-}
-
-fn Loop.left_by(self, tick: Int, thing: Thing) -> Body? {
-  if tick == loop_ticks { @overtime.body(thing) } else { @recording.after(tick).body(thing) }
 }

@@ -2,7 +2,6 @@ import ./helpers { both_loops, busy_tape, crowded_tape, hoist_throws, tape_of }
 import ./puzzles { Puzzle }
 import ./recording { record }
 import ./tape { Throw }
-import ./vector { Vector }
 
 fn differences_of(puzzle: Puzzle, tape: Tape) -> List<Difference> {
   (last_loop, this_loop) = both_loops(puzzle, tape)
@@ -67,7 +66,9 @@ test "a tiny speed counts from when it was given, though it takes many ticks to 
     }
   }
 
-  this_loop = Recording { frames, ending: world, contacts: [] }
+  ending = copy world
+  _ = world.advance(yard, tape)
+  this_loop = Recording { frames, ending, overtime: world, contacts: [] }
   expect this_loop.after(22).body(:ball(1))?.position
     == last_loop.after(22).body(:ball(1))?.position
   expect differences(yard, tape, last_loop, this_loop).first().map(it => (it.thing, it.tick))

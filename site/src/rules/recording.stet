@@ -5,7 +5,9 @@ import ./tape { Tape, Throw, last_tick, loop_ticks }
 import ./world { World, copies_of_ball }
 
 // `frames[tick]` is the courtyard as that tick begins, and `ending` is as the last one leaves it.
-pub data Recording { frames: List<World>, ending: World, contacts: List<Contact> }
+// `overtime` is one tick later still. It's never shown, but tells whether a speed that the last
+// tick gave would move a body.
+pub data Recording { frames: List<World>, ending: World, overtime: World, contacts: List<Contact> }
 
 pub fn record(yard: Courtyard, tape: Tape) -> Recording {
   claim result.frames.size == loop_ticks
@@ -15,6 +17,7 @@ pub fn record(yard: Courtyard, tape: Tape) -> Recording {
   }
 
   claim identical(result.ending, result.frames[loop_ticks - 1].one_tick_on(yard, tape))
+  claim identical(result.overtime, result.ending.one_tick_on(yard, tape))
   claim every frame in result.frames { has_just_the_thrown_balls(frame, tape) }
 
   // It has just the contacts that each tick found, in the same order and under that tick.
@@ -36,7 +39,9 @@ pub fn record(yard: Courtyard, tape: Tape) -> Recording {
     contacts.append(found)
   }
 
-  Recording { frames, ending: world, contacts }
+  var overtime = copy world
+  _ = overtime.advance(yard, tape)
+  Recording { frames, ending: world, overtime, contacts }
 }
 
 // No ball is early, late, doubled or lost, and there's none that nobody threw.
@@ -61,8 +66,9 @@ proof fn ticks_stay_apart(earlier: [Contact], latest: [Contact], now: Int) {
   }
 }
 
-// The courtyard as this tick leaves it.
+// The courtyard as this tick leaves it. The tick after the last gives the overtime.
 pub fn Recording.after(self, tick: Int) -> read World {
+  if tick == loop_ticks { return @overtime }
   if tick == last_tick { @ending } else { @frames[tick + 1] }
 }
 

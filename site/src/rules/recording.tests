@@ -33,7 +33,7 @@ test "a level throw lands when and where a calculation by hand says" {
 
 test "a recording has what each tick leaves, even the last" {
   recording = record(plain_yard, tape_of([Throw(599, 0, 20)]))
-  expect [0, 598, 599].map(tick => recording.after(tick).tick) == [1, 599, 600]
+  expect [0, 598, 599, 600].map(tick => recording.after(tick).tick) == [1, 599, 600, 601]
   expect recording.after(598).body(:ball(1)) is none
   expect recording.after(599).body(:ball(1)) is not none
   expect recording.after(599).felt_by(:roll) == [:prop(:pillar)]
