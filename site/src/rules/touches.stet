@@ -9,6 +9,10 @@ const parting_gap = 1.0
 // Or one has to be knocked into the other at this speed, which is more than leaning on it gives.
 const least_knocking_speed = 30.0
 
+// How two things stand in one step. A contact is `beginning` when they first overlap. After that
+// they're `pressing` while they overlap, and `lingering` while they don't but have yet to part.
+pub type Touch = apart | beginning | pressing | lingering
+
 pub type Touches {
   before: List<(Thing, Thing)> = [],
   now: List<(Thing, Thing)> = [],
@@ -39,24 +43,38 @@ pub fn Touches.felt_by(self, thing: Thing) -> List<Thing> {
     .map(pair => if pair.0 == thing { pair.1 } else { pair.0 })
 }
 
-// Returns true if this is the start of a contact.
-pub fn Touches.note(edit self, body: Body, other: Thing, gap: Gap) -> Bool {
-  if gap.distance > parting_gap { return false }
+// Keeps what a body's gap from another thing in this step means.
+pub fn Touches.note(edit self, body: Body, other: Thing, gap: Gap) {
+  touch = @touch_of(body, other, gap)
+  if touch == :apart { return }
+
+  pair = (body.thing, other)
+  @now.push(pair)
+  if touch == :beginning { @contacts.push(contact_of(@tick, body, other, gap)) }
+  if is_felt(other, touch) and not @felt.has(pair) { @felt.push(pair) }
+}
+
+// What that gap would mean, if it were noted.
+pub fn Touches.touch_of(self, body: Body, other: Thing, gap: Gap) -> Touch {
+  if gap.distance > parting_gap { return :apart }
 
   pair = (body.thing, other)
   was_touching = @before.has(pair) or @now.has(pair)
-  is_new = gap.distance < 0.0 and (not was_touching or @is_fresh_knock(body, other, gap))
-  if is_new or was_touching { @now.push(pair) }
-  if is_new { @contacts.push(contact_of(@tick, body, other, gap)) }
-
-  is_felt = match other {
-    :prop(:pigeon) => is_new  // It isn't solid, and ignores a ball that's lying at its feet.
-    :prop(:basket) => is_new or was_touching  // It's held down until they've parted.
-    else => gap.distance < 0.0
+  if gap.distance < 0.0 {
+    if was_touching and not @is_fresh_knock(body, other, gap) { :pressing } else { :beginning }
+  } else {
+    if was_touching { :lingering } else { :apart }
   }
+}
 
-  if is_felt and not @felt.has(pair) { @felt.push(pair) }
-  is_new
+// The pigeon isn't solid, and ignores a ball that's lying at its feet. The basket's floor is held
+// down until they've parted.
+table is_felt(other: Thing, touch: Touch) -> Bool {
+  _              | :beginning => true
+  :prop(:pigeon) | _          => false
+  _              | :pressing  => true
+  :prop(:basket) | :lingering => true
+  _              | _          => false
 }
 
 // A prop doesn't give way, so pressing harder on one isn't news. Two bodies may rattle for several

@@ -116,7 +116,10 @@ fn beginnings(distances: [F64]) -> List<Bool> {
   var touches = Touches([]), found = List<Bool>()
   for distance in distances {
     touches.begin_step()
-    found.push(touches.note(ball, :prop(:wall), Gap { distance, normal: Vector(-1, 0) }))
+    gap = Gap { distance, normal: Vector(-1, 0) }
+    found.push(touches.touch_of(ball, :prop(:wall), gap) == :beginning)
+    touches.note(ball, :prop(:wall), gap)
+    expect touches.contacts.size == found.count(is_new => is_new)
   }
 
   found
@@ -134,7 +137,7 @@ fn feelings(other: Thing, distances: [F64]) -> List<Bool> {
   for tick, distance in distances {
     touches.begin_tick(tick)
     touches.begin_step()
-    _ = touches.note(ball, other, Gap { distance, normal: Vector(-1, 0) })
+    touches.note(ball, other, Gap { distance, normal: Vector(-1, 0) })
     expect touches.felt_by(other).has(ball.thing) == touches.felt_by(ball.thing).has(other)
     found.push(touches.felt_by(ball.thing) == [other])
   }

@@ -152,7 +152,7 @@ fn World.jet(self, yard: Courtyard) -> Shape? {
 fn World.ride(edit self, jet: Shape) {
   for edit body in @bodies {
     gap = body.gap_from(jet)
-    _ = @touches.note(body, :prop(:fountain), gap)
+    @touches.note(body, :prop(:fountain), gap)
     if gap.distance < 0.0 { body.drift_with(jet_velocity, step_seconds) }
   }
 }
@@ -173,7 +173,7 @@ fn newness(thing: Thing) -> Int {
 fn World.knock(edit self, newer: Int, older: Int) {
   (first, second) = (@bodies[newer], @bodies[older])
   gap = first.gap_from(second.outline())
-  _ = @touches.note(Body { ..first, velocity: first.velocity - second.velocity }, second.thing, gap)
+  @touches.note(Body { ..first, velocity: first.velocity - second.velocity }, second.thing, gap)
   if gap.distance >= 0.0 { return }
 
   @bodies[newer] = first.knocked_by(second, gap)
@@ -184,7 +184,7 @@ fn World.bounce_off(edit self, fixtures: [Fixture]) {
   for edit body in @bodies {
     for fixture in fixtures {
       gap = body.gap_from(fixture.shape)
-      _ = @touches.note(body, :prop(fixture.prop), gap)
+      @touches.note(body, :prop(fixture.prop), gap)
       if gap.distance < 0.0 { body.bounce_off(fixture, gap, step_seconds) }
     }
   }
@@ -194,9 +194,11 @@ fn World.meet_pigeon(edit self, outline: Shape) {
   for body in @bodies {
     gap = body.gap_from(outline)
     if @pigeon == :hungry {
-      if @touches.note(body, :prop(:pigeon), gap) {
+      if @touches.touch_of(body, :prop(:pigeon), gap) == :beginning {
         @pigeon = @pigeon.touched_by(body.thing, @tick)
       }
+
+      @touches.note(body, :prop(:pigeon), gap)
     } else if body.thing != :roll {
       // The pigeon isn't startled by a ball that's already there when it lands.
       @touches.overlook(body, :prop(:pigeon), gap)
