@@ -18,7 +18,7 @@ import ./rules/progress { Progress }
 import ./rules/puzzles { Puzzle }
 import ./sound { SoundSwitch }
 import ./stage { Stage }
-import ./transport { Timeline }
+import ./timeline { Timeline }
 
 claim before game.erase(_) { dialog.confirm returned true }
 

@@ -6,8 +6,8 @@ import ./game
 import ./hiding
 import ./player
 import ./rules/contact { Thing }
+import ./rules/marks { Change, Mark }
 import ./rules/tape { time_text }
-import ./rules/timeline { Change, Mark }
 
 pub data Row { number: Int, tick: Int, contact: Text, change: Change, is_departure: Bool }
 pub Row is fields.Fields

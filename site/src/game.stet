@@ -5,10 +5,10 @@ import ./rules/aim { preview }
 import ./rules/bars { bars_for }
 import ./rules/causes { explain }
 import ./rules/differences { differences }
+import ./rules/marks { first_departure, marks_for }
 import ./rules/puzzles { Puzzle }
 import ./rules/recording { record }
 import ./rules/tape { Tape, Throw, ticks_per_second }
-import ./rules/timeline
 import ./saving
 
 const first_draft = Throw(30, 35, 40)
@@ -23,8 +23,8 @@ pub var draft = first_draft
 pub live yard = @puzzle.courtyard()
 pub live this_loop = record(@yard, @tape)
 pub live last_loop = record(@yard, @tape.previous())
-pub live marks = timeline.marks(@last_loop.contacts, @this_loop.contacts)
-pub live departure = timeline.first_departure(@last_loop.contacts, @this_loop.contacts)
+pub live marks = marks_for(@last_loop.contacts, @this_loop.contacts)
+pub live departure = first_departure(@last_loop.contacts, @this_loop.contacts)
 pub live lines = explain(:ball(@loop_number), differences(@yard, @tape, @last_loop, @this_loop))
 pub live bars = bars_for(@yard, @last_loop, @this_loop)
 pub live forecast = preview(@yard, @tape, @this_loop, @draft)

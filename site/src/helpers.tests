@@ -2,10 +2,10 @@
 import json
 import test_tabs { BrowserTab, TestColor, css, open_blank_tab, role, wait }
 import ./rules/helpers { both_loops, tape_of }
+import ./rules/marks { Mark, marks_for }
 import ./rules/progress { Progress, read_whole }
 import ./rules/puzzles { Puzzle }
 import ./rules/tape { Throw }
-import ./rules/timeline { Mark, marks }
 import ./rules/vector { Vector }
 
 pub const picture = css("#courtyard")
@@ -124,5 +124,5 @@ pub fn color_at(tab: BrowserTab, x: F64, y: F64) -> Text {
 // The marks that the rules work out for Pillar, which are what the page has to show.
 pub fn marks_of(made: [Throw]) -> List<Mark> {
   (last_loop, this_loop) = both_loops(:pillar, tape_of(made))
-  marks(last_loop.contacts, this_loop.contacts)
+  marks_for(last_loop.contacts, this_loop.contacts)
 }

@@ -9,8 +9,8 @@ import ./press { undoable_press }
 import ./rules/bars { Bar }
 import ./rules/contact { Prop, Thing }
 import ./rules/machines { gate_ticks }
+import ./rules/marks { Mark }
 import ./rules/tape { Throw, Tick, last_tick, loop_ticks, ticks_per_second, time_text }
-import ./rules/timeline { Mark }
 
 fn percent(tick: Int) -> F64 { F64(tick) * 100 / F64(loop_ticks) }
 

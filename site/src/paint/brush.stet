@@ -1,8 +1,8 @@
 // Short ways to put simple shapes on a canvas, in the courtyard's own units.
 import browser
 import math { tau }
+import ../rules/area { Area }
 import ../rules/courtyard { height, width }
-import ../rules/label { Area }
 import ../rules/vector { Vector }
 
 // Everything that a ball can hit is outlined in this, and nothing in the backdrop is.

@@ -1,9 +1,9 @@
 // The rings round a chosen line's thing and its cause.
+import ../rules/area { Area }
 import ../rules/body { ball_radius, hand, roll_radius }
 import ../rules/causes { Line }
 import ../rules/contact { Thing }
 import ../rules/courtyard { Courtyard, ground }
-import ../rules/label { Area }
 import ../rules/machines { basket_depth, jet_reach }
 import ../rules/vector { Vector }
 import ../rules/world { World }

@@ -1,6 +1,6 @@
 import ./helpers { both_loops, tape_of }
+import ./marks { first_departure }
 import ./puzzles { Puzzle }
-import ./timeline { first_departure }
 
 expect throw_toward(hand + Vector(140, -105), 7) == Throw(7, 37, 50)
 expect throw_toward(hand, 0) == Throw(0, 0, 10)

@@ -1,6 +1,6 @@
 // Tells a ball's bounces off the scenery from the hits that matter.
 import ./contact { Contact, Prop }
-import ./timeline { Mark }
+import ./marks { Mark }
 
 // There's no `else`, so that whoever adds a prop has to say which kind it is.
 table is_scenery(prop: Prop) -> Bool {

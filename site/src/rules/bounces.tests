@@ -1,7 +1,7 @@
 import ./contact { Thing }
 import ./helpers { both_loops, busy_tape }
+import ./marks { Change, marks_for }
 import ./puzzles { Puzzle }
-import ./timeline { Change, marks }
 
 // This goes by the words that the player reads, and not by the table of scenery.
 fn reads_as_a_bounce(mark: Mark) -> Bool {
@@ -37,7 +37,7 @@ test "on a drawn tape, the switch hides just the marks that read as bounces" (
   seed: Int,
 ) {
   (last_loop, this_loop) = both_loops(puzzle, busy_tape(puzzle, seed))
-  all = marks(last_loop.contacts, this_loop.contacts)
+  all = marks_for(last_loop.contacts, this_loop.contacts)
   expect shown(all, true) == all.filter(mark => not reads_as_a_bounce(mark))
   expect shown(all, false) == all
 }

@@ -1,6 +1,7 @@
 // Where a label goes in the picture.
+import ./area { Area }
 import ./body { ball_radius }
-import ./courtyard { ground, width }
+import ./courtyard { ground }
 import ./vector { Vector }
 
 // The room that's left between a label and anything that it mustn't cover.
@@ -20,21 +21,6 @@ const sides: List<Vector> = [
   Vector(1, 1),
   Vector(-1, 1),
 ]
-
-// `half` reaches from the center to a corner.
-pub data Area { center: Vector, half: Vector }
-
-fn Area.is_near(self, point: Vector, distance: F64) -> Bool {
-  offset = point - @center
-  offset.x.abs() < @half.x + distance and offset.y.abs() < @half.y + distance
-}
-
-// Moves it no more than it must to be between the side walls, and from the sky down to `floor`.
-pub fn Area.kept_above(self, floor: F64) -> Area {
-  x = @center.x.clamp(@half.x + 20, width - @half.x - 20)
-  y = @center.y.clamp(@half.y + 4, floor - @half.y - 4)
-  Area { ..self, center: Vector(x, y) }
-}
 
 // The place for the aim's label. `path` ends at the dashed ball, which would touch `spot`. Of the
 // sides that leave those two clear, it takes the one that hides least of the path and its target.

@@ -1,6 +1,6 @@
 import ./helpers { both_loops, story, tape_of }
+import ./marks { first_departure }
 import ./recording { record }
-import ./timeline { first_departure }
 
 test "each solution feeds the pigeon, and needs all of its throws" {
   puzzle = each(Puzzle.all)

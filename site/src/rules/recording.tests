@@ -6,8 +6,8 @@ import ./courtyard { ground, width }
 import ./fixture { Fixture }
 import ./helpers { both_loops, busy_tape, crowded_tape, story, tape_of }
 import ./machines { Trigger }
+import ./marks { first_departure }
 import ./puzzles { Puzzle }
-import ./timeline { first_departure }
 import ./vector { Vector }
 
 const plain_yard = Courtyard {

@@ -12,7 +12,7 @@ pub data Mark { contact: Contact, change: Change }
 
 // The contacts of both loops, in order of time. Within a tick the spoiled ones come last, so that a
 // newcomer's contact comes before what it prevented.
-pub fn marks(previous: [Contact], current: [Contact]) -> List<Mark> {
+pub fn marks_for(previous: [Contact], current: [Contact]) -> List<Mark> {
   claim every contact in current {
     any mark in result { mark.contact == contact }
   }
@@ -92,7 +92,7 @@ pub fn first_departure(previous: [Contact], current: [Contact]) -> Mark? {
     mark.contact == first_difference(mark.contact.tick, previous, current)
   }
 
-  marks(previous, current).first_where(mark => mark.change != :repeated)
+  marks_for(previous, current).first_where(mark => mark.change != :repeated)
 }
 
 spec fn agree_before(tick: Int, previous: [Contact], current: [Contact]) -> Bool {

@@ -11,7 +11,7 @@ expect first_departure([], [bounce(5)]) == added(bounce(5))
 expect first_departure([bounce(5), bounce(9)], [bounce(5)]) == spoiled(bounce(9))
 
 test "the marks tell repeated, new and spoiled contacts apart, in order of time" {
-  found = marks([bounce(10), bounce(30)], [bounce(10), bounce(20, ball: 2), bounce(40)])
+  found = marks_for([bounce(10), bounce(30)], [bounce(10), bounce(20, ball: 2), bounce(40)])
   expect found.map(mark => "{mark.contact.tick} {mark.change.label}")
     == ["10 repeated", "20 new", "30 spoiled", "40 new"]
 }
