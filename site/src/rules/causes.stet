@@ -2,14 +2,11 @@
 // newest ball.
 import ./contact { Thing, capitalized }
 import ./differences { Difference }
-import ./tape { time_text }
 
 pub data Line { tick: Int, thing: Thing, cause: Thing }
 
 // As in "The fountain changes the roll".
 pub fn Line.description(self) -> Text { capitalized("{@cause.label()} changes {@thing.label()}") }
-
-pub fn Line.text(self) -> Text { "{time_text(@tick)}: {@description()}" }
 
 // One line for each difference, in order of time, and each after its cause's.
 pub fn explain(newest: Thing, differences: [Difference]) -> List<Line> {

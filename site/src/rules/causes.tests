@@ -3,7 +3,7 @@ import ./differences { differences }
 import ./helpers { both_loops, busy_tape, crowded_tape, hoist_throws, tape_of }
 import ./puzzles { Puzzle }
 import ./recording { Recording }
-import ./tape { Tape, Throw }
+import ./tape { Tape, Throw, time_text }
 
 fn lines_of(puzzle: Puzzle, tape: Tape) -> List<Line> {
   (last_loop, this_loop) = both_loops(puzzle, tape)
@@ -11,7 +11,7 @@ fn lines_of(puzzle: Puzzle, tape: Tape) -> List<Line> {
 }
 
 fn texts(puzzle: Puzzle, throws: [Throw]) -> List<Text> {
-  lines_of(puzzle, tape_of(throws)).map(line => line.text())
+  lines_of(puzzle, tape_of(throws)).map(line => "{time_text(line.tick)}: {line.description()}")
 }
 
 test "a bell changes what it works in the same tick, and that changes the roll" {
