@@ -6,6 +6,7 @@
   --font-heading: "Iowan Old Style", "Palatino Linotype", Georgia, serif;
   --panel: #25211f;
   --fed: #8fe3a8;
+  /* src/colors.stet has these two again, for the picture. */
   --amber: #ffc65c;
   --followed: #6fe0ff;
 }

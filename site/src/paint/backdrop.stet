@@ -2,7 +2,7 @@
 // that they aren't mistaken for things that a ball can hit.
 import ../rules/courtyard { ground, height, width }
 import ../rules/vector { Vector }
-import ./brush { Brush, ink, scatter }
+import ./brush { Brush, cream, ink, scatter }
 
 const eaves = 196.0
 const bay_width = 132.0
@@ -94,7 +94,7 @@ fn washing(brush: Brush, from: Vector, to: Vector) {
   })
 
   brush.path(pegs).stroke("#bd9f8a", 1)
-  for (peg, color) in [(2, "#fffaf0"), (4, "#c3d6e0"), (7, "#efb9ad"), (9, "#fffaf0")] {
+  for (peg, color) in [(2, cream), (4, "#c3d6e0"), (7, "#efb9ad"), (9, cream)] {
     (left, right) = (pegs[peg], pegs[peg + 1])
     drop = Vector(2, 22 + scatter(peg) * 14)
     brush.path([left, right, right + drop, left + drop]).fill(color)

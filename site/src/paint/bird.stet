@@ -4,7 +4,7 @@ import ../rules/courtyard { ground }
 import ../rules/pigeon { Pigeon, flutter_ticks }
 import ../rules/vector { Vector }
 import ./bodies
-import ./brush { Brush, ink }
+import ./brush { Brush, cream, ink }
 
 const feathers = "#9aa5bd"
 const dark_feathers = "#5d6784"
@@ -26,10 +26,10 @@ pub fn paint(brush: Brush, x: F64, pigeon: Pigeon, tick: Int) {
 fn longing(brush: Brush, ticks: F64) {
   bob = (ticks * pi / 30).sin()
   figure(brush, head: Vector(-13 + bob * 2.5, -41))
-  brush.oval(-12, -58, 2.5, 2.5).fill("#fffaf0")
-  brush.oval(-7, -66, 4, 4).fill("#fffaf0")
+  brush.oval(-12, -58, 2.5, 2.5).fill(cream)
+  brush.oval(-7, -66, 4, 4).fill(cream)
   brush.placed(Vector(4, -86 + bob), () => {
-    brush.oval(0, 0, 20, 15).fill("#fffaf0")
+    brush.oval(0, 0, 20, 15).fill(cream)
     brush.placed(Vector(-4, 0), opacity: 0.75, () => bodies.roll(brush, share_left: 0.55))
     brush.write("?", Vector(11, 1), dark_feathers, size: 13)
   })
@@ -89,7 +89,7 @@ fn figure(brush: Brush, head: Vector, wing_tilt: F64 = 0.2) {
 
 fn face(brush: Brush) {
   brush.polygon([(-7, -2), (-15, 2.5), (-7, 3)]).fill(ink)
-  brush.oval(-7.5, -1.4, 2.2, 1.4).fill("#fffaf0")
+  brush.oval(-7.5, -1.4, 2.2, 1.4).fill(cream)
   brush.oval(-2, -1.5, 2.9, 2.9).fill("#ffa53c")
   brush.oval(-2.3, -1.5, 1.5, 1.5).fill(ink)
 }

@@ -8,6 +8,9 @@ import ../rules/vector { Vector }
 // Everything that a ball can hit is outlined in this, and nothing in the backdrop is.
 pub const ink = "#3b2a2c"
 
+// The picture's white, for labels, linen and highlights.
+pub const cream = "#fffaf0"
+
 pub type Brush { pen: CanvasRenderingContext2D }
 
 // Wipes the canvas, and gives it a pixel for each of the screen's, so that lines are sharp.

@@ -1,12 +1,11 @@
 // What's painted over the scene to show that it's a tape, and how this loop differs from the last.
-import ../colors { color_of }
+import ../colors { amber, color_of }
 import ../rules/contact { Contact }
 import ../rules/courtyard { height, width }
 import ../rules/vector { Vector }
 import ../rules/world { World }
-import ./brush { Brush, ink, scatter }
+import ./brush { Brush, cream, ink, scatter }
 
-const amber = "#ffc65c"
 const callout_ticks = 50
 
 // A ghost is where something was at this tick of the last loop, if it's somewhere else now.
@@ -35,6 +34,6 @@ pub fn rewind_streaks(brush: Brush, tick: Int) {
   }
 
   for x in [50.0, 74.0] {
-    brush.polygon([(x, 44), (x + 24, 28), (x + 24, 60)]).fill("#fffaf0")
+    brush.polygon([(x, 44), (x + 24, 28), (x + 24, 60)]).fill(cream)
   }
 }

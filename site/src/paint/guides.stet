@@ -7,12 +7,12 @@ import ../rules/recording { Recording }
 import ../rules/tape { Throw, loop_ticks, ticks_per_second, time_text }
 import ../rules/vector { Vector }
 import ./bodies
-import ./brush { Brush, ink }
+import ./brush { Brush, cream, ink }
 
 pub fn full_aim(brush: Brush, number: Int, draft: Throw, preview: Preview) {
   color = color_of(:ball(number))
   brush.line(hand, spot_for(draft)).stroke_dashed("#3b2a2c77", 1.5)
-  brush.circle(spot_for(draft), 6).solid("#fffaf0")
+  brush.circle(spot_for(draft), 6).solid(cream)
   dots(brush, preview.path, color)
   brush.placed(hand, () => bodies.ball(brush, number))
 
@@ -21,7 +21,7 @@ pub fn full_aim(brush: Brush, number: Int, draft: Throw, preview: Preview) {
     brush.circle(end, ball_radius).stroke_dashed(ink, 1.5)
     words = "{contact.other.label()}, {time_text(contact.tick)}"
     area = beside_aim(brush.half_caption(words), preview.path, contact.spot())
-    brush.caption_in(area, words, "#fffaf0")
+    brush.caption_in(area, words, cream)
   }
 }
 
@@ -45,7 +45,7 @@ pub fn resting_aim(brush: Brush, number: Int, preview: Preview) {
 fn invitation(brush: Brush, preview: Preview) {
   dots(brush, preview.path, color_of(:ball(1)))
   brush.placed(hand, () => bodies.ball(brush, 1))
-  brush.caption("Drag to aim, and let go to throw", hand + Vector(150, -84), "#fffaf0")
+  brush.caption("Drag to aim, and let go to throw", hand + Vector(150, -84), cream)
 }
 
 fn dots(brush: Brush, path: [Vector], color: Str) {

@@ -2,7 +2,7 @@
 import ../rules/courtyard { ground }
 import ../rules/fixture { Fixture }
 import ../rules/vector { Vector }
-import ./brush { Brush, ink }
+import ./brush { Brush, cream, ink }
 
 pub const stone = "#d8d2c4"
 pub const wood = "#8a5a3c"
@@ -65,7 +65,7 @@ fn awning(brush: Brush, from: Vector, to: Vector, radius: F64) {
   stripe = (to - from) / F64(stripes)
   for index in 0..stripes {
     corner = from + stripe * F64(index)
-    color = if index % 2 == 0 { "#2f9c8f" } else { "#fffaf0" }
+    color = if index % 2 == 0 { "#2f9c8f" } else { cream }
     brush.box(corner.x, corner.y - radius, stripe.x, 20, corner: 6).solid(color)
   }
 

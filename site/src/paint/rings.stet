@@ -1,4 +1,5 @@
 // The rings round a chosen line's thing and its cause.
+import ../colors { followed }
 import ../rules/area { Area }
 import ../rules/body { ball_radius, hand, roll_radius }
 import ../rules/causes { Line }
@@ -10,18 +11,16 @@ import ../rules/world { World }
 import ./bird
 import ./brush { Brush, ink }
 
-const color = "#6fe0ff"
-
 // The cause's ring is dashed, and wider, so that both show when they're in the same place.
 pub fn paint(brush: Brush, yard: Courtyard, world: World, line: Line) {
   if area_of(line.cause, yard, world) is some(area) {
     ring(brush, area, 16).stroke(ink, 7)
-    brush.stroke_dashed(color, 4, dash: 7, space: 8)
+    brush.stroke_dashed(followed, 4, dash: 7, space: 8)
   }
 
   if area_of(line.thing, yard, world) is some(area) {
     ring(brush, area, 9).stroke(ink, 7)
-    brush.stroke(color, 4)
+    brush.stroke(followed, 4)
   }
 }
 

@@ -4,7 +4,7 @@ import ../rules/body { hand }
 import ../rules/tape { Tape }
 import ../rules/vector { Vector }
 import ./bodies
-import ./brush { Brush, ink }
+import ./brush { Brush, cream, ink }
 
 const skin = "#c98d64"
 const shoulder = Vector(62, 279)
@@ -13,7 +13,7 @@ const shoulder = Vector(62, 279)
 const echo_ticks = 24.0
 
 pub fn paint(brush: Brush, tape: Tape, tick: Int) {
-  figure(brush, "#fffaf0", 0.25)
+  figure(brush, cream, 0.25)
   for index, throw in tape.throws {
     progress = F64(tick - throw.tick) / echo_ticks
     if progress.abs() >= 1.0 { continue }
