@@ -53,7 +53,6 @@ pub fn Tape.is_full(self) -> Bool { @throws.size == max_throws }
 pub fn Tape.add(edit self, throw: Throw) -> Bool {
   claim result == (old @throws.size < max_throws)
   claim if result { @throws == old @throws + [throw] } else { identical(self, old self) }
-  claim every i in 0..old @throws.size { @throws[i] == (old @throws)[i] }
 
   if @is_full() { return false }
   @throws.push(throw)
